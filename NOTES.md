@@ -1,0 +1,19 @@
+# Notes
+
+## Open questions
+- **Does "common entry" mean the same entry, or an equal value?** We take it to mean the same entry.
+  Pushing 7 onto one stack twice makes two entries, and the two new stacks don't share either.
+- **May an old handle still be used after a sweep?** The spec has a sweep return replacements, so we
+  say no. Every handle from before a sweep is refused after it, even if its entries were kept.
+- **Which end is depth 0, and which entry is "last"?** We count from the bottom, so an entry's depth
+  is the same in every stack that has it. The last entry is the one that was pushed last.
+
+## Rules that must always hold
+1. A push gives me my stack with one more value on top, and never changes what any handle reads.
+2. Reading by depth, truncating and searching give what they would on a plain list.
+3. The shared base of my stacks is their deepest common entry.
+4. A sweep keeps exactly the entries that the handles I name can reach. Each replacement reads what
+   its handle read, and stacks that shared entries still share them.
+5. A handle from before a sweep never reads some other stack's values.
+6. A push takes constant time, and a read, a truncation or a search takes logarithmic time, however
+   the stacks branch.

@@ -1,0 +1,2 @@
+# stackforest
+Many immutable stacks that share their lower parts in one store.

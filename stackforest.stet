@@ -1,0 +1,3 @@
+// Many immutable stacks that share their lower parts in one store.
+
+pub module
