@@ -1,3 +1,81 @@
 // Many immutable stacks that share their lower parts in one store.
+//
+// A Forest holds the entries, and a Stack is a small handle to one stack in it. Pushing onto a
+// stack returns a new handle, and leaves the old one usable.
 
 pub module
+
+import ./tree { Node, Tree, root }
+
+// A handle of eight bytes. Two handles are equal if they have the very same entries, and not just
+// equal values. Nothing ties a handle to one forest, so use it only with the one that it came from.
+pub type Stack<T> { id: Int }
+
+Stack is Equal
+
+// The stack with no entries, which every forest has.
+pub fn Stack.empty() -> Stack<T> { Stack { id: 0 } }
+
+pub fn Stack.is_empty(self) -> Bool { @id == 0 }
+
+// A call fails with this, and changes nothing, if it's given a handle that the forest doesn't have.
+pub data UnknownStack {}
+
+UnknownStack is Shown {
+  fn text(self) -> Text { "the stack isn't in this forest" }
+}
+
+// The root has no value, so node n's is values[n - 1]. They're kept apart from the links, so that
+// large values don't slow a walk down.
+pub type Forest<T: Owned> { tree: Tree, values: List<T> }
+
+pub fn Forest.new() -> Forest<T> { Forest { tree: Tree.new(), values: [] } }
+
+// The number of entries in the store. An entry that many stacks share counts once.
+pub fn Forest.entry_count(self) -> Size { @values.size }
+
+// Whether the forest accepts this handle.
+pub fn Forest.has(self, stack: Stack<T>) -> Bool { 0 <= stack.id <= @values.size }
+
+// Returns a stack that has the value on top of the given one. It takes amortized constant time.
+pub fn Forest.push(edit self, stack: Stack<T>, take value: T) -> Stack<T> fails UnknownStack {
+  node = @tree.add_child(@node_of(stack))
+  @values.push(value)
+  @stack_at(node)
+}
+
+// The number of entries in a stack.
+pub fn Forest.size(self, stack: Stack<T>) -> Size fails UnknownStack {
+  @tree.height(@node_of(stack))
+}
+
+// Returns the value that was pushed last, or none if the stack is empty.
+pub fn Forest.top(self, stack: Stack<T>) -> read T? fails UnknownStack {
+  node = @node_of(stack)
+  if node == root { none } else { @values[node - 1] }
+}
+
+// Returns the stack without its top entry, or none if it's empty.
+pub fn Forest.pop(self, stack: Stack<T>) -> Stack<T>? fails UnknownStack {
+  node = @node_of(stack)
+  if node == root { none } else { @stack_at(@tree.parent(node)) }
+}
+
+// Copies a stack's values, from the bottom to the top.
+pub fn Forest.to_list<T: Owned + Copy>(self, stack: Stack<T>) -> List<T> fails UnknownStack {
+  var node = @node_of(stack), list = List<T>()
+  while node != root {
+    list.push(@values[node - 1])
+    node = @tree.parent(node)
+  }
+
+  list.reverse()
+  list
+}
+
+fn Forest.node_of(self, stack: Stack<T>) -> Node fails UnknownStack {
+  if not @has(stack) { fail UnknownStack {} }
+  stack.id
+}
+
+fn Forest.stack_at(self, node: Node) -> Stack<T> { Stack { id: node } }

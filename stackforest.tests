@@ -1,0 +1,50 @@
+// Pushes each value in turn, and returns the stack that has them all.
+fn Forest.pushed<T: Owned + Copy>(edit self, base: Stack<T>, values: [T]) -> Stack<T> {
+  var stack = base
+  for value in values { stack = @push(stack, value) }
+  stack
+}
+
+test "a push leaves the old stack usable, and shares its entries" {
+  var forest = Forest<Text>.new()
+  main = forest.push(Stack.empty(), "main")
+  parse = forest.push(main, "parse")
+  print = forest.push(main, "print")
+  expect forest.to_list(main) == ["main"]
+  expect forest.to_list(parse) == ["main", "parse"]
+  expect forest.to_list(print) == ["main", "print"]
+  expect forest.size(print) == 2 and forest.top(print) == "print" and forest.pop(print) == main
+  expect forest.entry_count() == 3
+}
+
+test "the empty stack has nothing to read or pop" {
+  forest = Forest<Int>.new()
+  empty = Stack<Int>.empty()
+  expect forest.has(empty) and empty.is_empty() and forest.size(empty) == 0
+  expect forest.top(empty) is none and forest.pop(empty) is none
+  expect forest.to_list(empty).is_empty()
+}
+
+test "handles are equal only if they have the same entries, and can be keys" {
+  var forest = Forest<Int>.new()
+  first = forest.pushed(Stack.empty(), [7])
+  second = forest.pushed(Stack.empty(), [7])
+  expect first != second and forest.pop(first) == forest.pop(second)
+  expect Set.of([first, second, first]).size == 2
+}
+
+test "a handle that the forest never gave out is refused" {
+  var forest = Forest<Int>.new(), other = Forest<Int>.new()
+  foreign = other.push(Stack.empty(), 1)
+  expect not forest.has(foreign)
+  expect forest.push(foreign, 2) fails UnknownStack {}
+  expect forest.entry_count() == 0
+}
+
+unique type Ticket { number: Int }
+
+test "values don't have to be copyable" {
+  var forest = Forest<Ticket>.new()
+  stack = forest.push(Stack.empty(), Ticket { number: 4 })
+  expect forest.top(stack)?.number == 4
+}

@@ -1,0 +1,72 @@
+// Compares the package, as a user sees it, with a model in which every stack is a list of its own.
+import stackforest { Forest, Stack }
+
+// Each push has a new serial number, so equal entries in two lists are one shared entry.
+data Entry { serial: Int, value: u8 }
+
+// A handle, and what it should read.
+data Held { stack: Stack<Entry>, entries: List<Entry> }
+
+type World {
+  forest: Forest<Entry> = Forest.new(),
+  held: List<Held> = [Held { stack: Stack.empty(), entries: [] }],
+  next_serial: Int = 0,
+  entry_count: Int = 0,
+}
+
+// A Pick chooses one of the handles that are held, counting back from the newest.
+type Pick = distinct u8
+type RunLength = Int where 1 <= it <= 20
+
+type Step = push(Pick, u8, RunLength) | pop(Pick)
+
+fn World.picked(self, pick: Pick) -> Held { @held[@held.size - 1 - Int(pick) % @held.size] }
+
+fn World.push(edit self, base: Held, value: u8, count: RunLength) {
+  var top = copy base
+  for _ in 0..count {
+    entry = Entry { serial: @next_serial, value }
+    @next_serial += 1
+    @entry_count += 1
+    top.stack = @forest.push(top.stack, entry)
+    top.entries.push(entry)
+  }
+
+  @held.push(top)
+}
+
+// Keeps a handle that should have the first `size` entries of another.
+fn World.hold_prefix(edit self, stack: Stack<Entry>, whole: Held, size: Int) {
+  @held.push(Held { stack, entries: whole.entries[..size] })
+}
+
+fn World.pop(edit self, held: Held) {
+  popped = @forest.pop(held.stack)
+  expect (popped is none) == held.entries.is_empty()
+  if popped is some(stack) { @hold_prefix(stack, held, held.entries.size - 1) }
+}
+
+fn World.check(self) {
+  expect @forest.entry_count() == @entry_count
+  for held in @held {
+    expect @forest.to_list(held.stack) == held.entries
+    expect @forest.size(held.stack) == held.entries.size
+    expect @forest.top(held.stack) == held.entries.last()
+    expect held.stack.is_empty() == held.entries.is_empty()
+    for other in @held {
+      expect (held.stack == other.stack) == (held.entries == other.entries)
+    }
+  }
+}
+
+test "every handle reads what a list of its own would" (steps: List<Step>) {
+  var world = World {}
+  for step in steps {
+    match step {
+      :push(pick, value, count) => world.push(world.picked(pick), value, count)
+      :pop(pick) => world.pop(world.picked(pick))
+    }
+
+    world.check()
+  }
+}
