@@ -61,6 +61,21 @@ pub fn Forest.pop(self, stack: Stack<T>) -> Stack<T>? fails UnknownStack {
   if node == root { none } else { @stack_at(@tree.parent(node)) }
 }
 
+// Returns the value that has `depth` entries below it, so the bottom one is at depth 0. Returns
+// none if the stack has no such entry. It takes logarithmic time.
+pub fn Forest.get(self, stack: Stack<T>, depth: Int) -> read T? fails UnknownStack {
+  node = @node_of(stack)
+  if not 0 <= depth < @tree.height(node) { return none }
+  @values[@tree.ancestor(node, depth + 1) - 1]
+}
+
+// Returns the stack of the lowest `size` entries, or the whole stack if it has no more than that.
+// It takes logarithmic time.
+pub fn Forest.truncate(self, stack: Stack<T>, size: Size) -> Stack<T> fails UnknownStack {
+  node = @node_of(stack)
+  if size >= @tree.height(node) { stack } else { @stack_at(@tree.ancestor(node, size)) }
+}
+
 // Copies a stack's values, from the bottom to the top.
 pub fn Forest.to_list<T: Owned + Copy>(self, stack: Stack<T>) -> List<T> fails UnknownStack {
   var node = @node_of(stack), list = List<T>()

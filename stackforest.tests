@@ -25,6 +25,21 @@ test "the empty stack has nothing to read or pop" {
   expect forest.to_list(empty).is_empty()
 }
 
+test "depths count from the bottom, and one that's out of range finds nothing" {
+  var forest = Forest<Text>.new()
+  stack = forest.pushed(Stack.empty(), ["a", "b", "c"])
+  expect forest.get(stack, 0) == "a" and forest.get(stack, 2) == "c"
+  expect forest.get(stack, each(Int.min_value(), -1, 3, Int.max_value())) is none
+}
+
+test "truncating returns the handle that the shorter stack already had" {
+  var forest = Forest<Int>.new()
+  lower = forest.pushed(Stack.empty(), [1, 2])
+  stack = forest.pushed(lower, [3, 4, 5])
+  expect forest.truncate(stack, 2) == lower and forest.truncate(stack, 0).is_empty()
+  expect forest.truncate(stack, each(5, 6, 1 << 56)) == stack
+}
+
 test "handles are equal only if they have the same entries, and can be keys" {
   var forest = Forest<Int>.new()
   first = forest.pushed(Stack.empty(), [7])

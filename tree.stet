@@ -1,17 +1,30 @@
 // The shape of a forest, without its values. Each entry is a numbered node, and the bottom entries
 // all have one root for their parent, which stands for the empty stack.
+//
+// Besides its parent, each node links to one lower node by a jump (Myers, "An applicative
+// random-access stack", 1983). The jumps' lengths follow the skew-binary numbers:
+//
+//     height   1  2  3  4  5  6  7  8  9  10  11  12  13  14  15
+//     length   1  1  3  1  1  3  7  1  1   3   1   1   3   7  15
+//
+// A walk takes the jump unless that goes too far, and so needs a logarithmic number of steps.
 
 pub type Node = Size
 
 pub const root: Node = 0
 
-// A node's height is the number of entries in the stack that it tops.
-type Links { parent: Node, height: Size }
+// A node's height is the number of entries in the stack that it tops. The jump's height is kept
+// here too, so that a walk doesn't have to load a node that it won't go to.
+type Links { parent: Node, height: Size, jump: Node, jump_height: Size }
+
+fn Links.jump_length(self) -> Int { @height - @jump_height }
 
 // A node's number is its place in the list, so it's always greater than its parent's.
 pub type Tree { nodes: List<Links> }
 
-pub fn Tree.new() -> Tree { Tree { nodes: [Links { parent: root, height: 0 }] } }
+pub fn Tree.new() -> Tree {
+  Tree { nodes: [Links { parent: root, height: 0, jump: root, jump_height: 0 }] }
+}
 
 // The number of nodes, including the root.
 pub fn Tree.size(self) -> Size { @nodes.size }
@@ -32,6 +45,28 @@ pub fn Tree.parent(self, node: Node) -> Node {
 pub fn Tree.add_child(edit self, parent: Node) -> Node {
   require parent < @size()
 
-  @nodes.push(Links { parent, height: @height(parent) + 1 })
+  // If the two jumps that lead down from the parent are equally long, the new one spans them both.
+  first = @nodes[parent]
+  second = @nodes[first.jump]
+  (jump, jump_height) = if first.jump_length() == second.jump_length() {
+    (second.jump, second.jump_height)
+  } else {
+    (parent, first.height)
+  }
+
+  @nodes.push(Links { parent, height: first.height + 1, jump, jump_height })
   @nodes.size - 1
+}
+
+// Returns the node at a given height on the way from `start` to the root.
+pub fn Tree.ancestor(self, start: Node, height: Size) -> Node {
+  require start < @size(), height <= @height(start)
+
+  var node = start
+  while @nodes[node].height > height {
+    links = @nodes[node]
+    node = if links.jump_height >= height { links.jump } else { links.parent }
+  }
+
+  node
 }

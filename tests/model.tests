@@ -18,7 +18,7 @@ type World {
 type Pick = distinct u8
 type RunLength = Int where 1 <= it <= 20
 
-type Step = push(Pick, u8, RunLength) | pop(Pick)
+type Step = push(Pick, u8, RunLength) | pop(Pick) | truncate(Pick, u8)
 
 fn World.picked(self, pick: Pick) -> Held { @held[@held.size - 1 - Int(pick) % @held.size] }
 
@@ -46,6 +46,10 @@ fn World.pop(edit self, held: Held) {
   if popped is some(stack) { @hold_prefix(stack, held, held.entries.size - 1) }
 }
 
+fn World.truncate(edit self, held: Held, size: Size) {
+  @hold_prefix(@forest.truncate(held.stack, size), held, min(size, held.entries.size))
+}
+
 fn World.check(self) {
   expect @forest.entry_count() == @entry_count
   for held in @held {
@@ -53,6 +57,10 @@ fn World.check(self) {
     expect @forest.size(held.stack) == held.entries.size
     expect @forest.top(held.stack) == held.entries.last()
     expect held.stack.is_empty() == held.entries.is_empty()
+    for depth in -1..=held.entries.size {
+      expect @forest.get(held.stack, depth) == held.entries.get(depth)
+    }
+
     for other in @held {
       expect (held.stack == other.stack) == (held.entries == other.entries)
     }
@@ -65,6 +73,7 @@ test "every handle reads what a list of its own would" (steps: List<Step>) {
     match step {
       :push(pick, value, count) => world.push(world.picked(pick), value, count)
       :pop(pick) => world.pop(world.picked(pick))
+      :truncate(pick, size) => world.truncate(world.picked(pick), size)
     }
 
     world.check()
