@@ -76,6 +76,21 @@ pub fn Forest.truncate(self, stack: Stack<T>, size: Size) -> Stack<T> fails Unkn
   if size >= @tree.height(node) { stack } else { @stack_at(@tree.ancestor(node, size)) }
 }
 
+// Finds the entry nearest the top whose value passes a test, and returns the stack that it tops.
+// Returns none if no entry passes. It calls the test a logarithmic number of times.
+//
+// The test has to be monotone, which means that its answer changes at most once on the way up the
+// stack. With any other test, the entry that's found passes but may not be the last that does, and
+// none may be returned although some entry passes.
+pub fn Forest.last_passing<T: Owned, E>(
+  self,
+  stack: Stack<T>,
+  passes: fn(T) -> Bool fails E,
+) -> Stack<T>? fails UnknownStack | E {
+  found = @tree.last_passing(@node_of(stack), node => passes(@values[node - 1]))
+  if found == root { none } else { @stack_at(found) }
+}
+
 // Copies a stack's values, from the bottom to the top.
 pub fn Forest.to_list<T: Owned + Copy>(self, stack: Stack<T>) -> List<T> fails UnknownStack {
   var node = @node_of(stack), list = List<T>()

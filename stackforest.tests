@@ -40,6 +40,34 @@ test "truncating returns the handle that the shorter stack already had" {
   expect forest.truncate(stack, each(5, 6, 1 << 56)) == stack
 }
 
+test "a search finds the last of several equal values" {
+  var forest = Forest<Int>.new()
+  expected = forest.pushed(Stack.empty(), [1, 5, 5, 5])
+  stack = forest.pushed(expected, [8, 9])
+  expect forest.last_passing(stack, n => n <= 5) == expected
+  expect forest.last_passing(stack, n => n <= 9) == stack
+  expect forest.last_passing(stack, n => n <= 0) is none
+  expect forest.last_passing(Stack.empty(), _ => true) is none
+}
+
+test "a test may also be monotone the other way, and then the top is the last to pass" {
+  var forest = Forest<Int>.new()
+  stack = forest.pushed(Stack.empty(), [1, 2, 3, 4])
+  expect forest.last_passing(stack, n => n >= 3) == stack
+  expect forest.last_passing(stack, n => n >= 5) is none
+}
+
+test "a search passes on its test's failure" {
+  var forest = Forest<Text>.new()
+  stack = forest.pushed(Stack.empty(), ["1", "two"])
+  expect forest.last_passing(
+    stack,
+    text => (text.to_int() else fail NotANumber {}) < 5,
+  ) fails NotANumber {}
+}
+
+data NotANumber {}
+
 test "handles are equal only if they have the same entries, and can be keys" {
   var forest = Forest<Int>.new()
   first = forest.pushed(Stack.empty(), [7])

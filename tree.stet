@@ -70,3 +70,21 @@ pub fn Tree.ancestor(self, start: Node, height: Size) -> Node {
 
   node
 }
+
+// Returns the highest node on the way from `start` to the root that passes a monotone test. The
+// root counts as passing, and is never tested.
+pub fn Tree.last_passing<E>(self, start: Node, passes: fn(Node) -> Bool fails E) -> Node fails E {
+  require start < @size()
+
+  if start == root or passes(start) { return start }
+
+  // This is a binary search, so it tests no node twice.
+  var passing = root, failing = start
+  while @nodes[failing].parent != passing {
+    links = @nodes[failing]
+    between = if links.jump > passing { links.jump } else { links.parent }
+    if passes(between) { passing = between } else { failing = between }
+  }
+
+  passing
+}

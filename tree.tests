@@ -16,3 +16,20 @@ test "every height is found from every node above it" {
     for height in 0..=start { expect tree.ancestor(start, height) == height }
   }
 }
+
+test "a search tests few nodes, none of them twice, and never the root" {
+  tree = chain(300)
+  for start in 0..=300 {
+    for last in 0..=start {
+      var tested = List<Node>()
+      found = tree.last_passing(start, node => {
+        tested.push(node)
+        node <= last
+      })
+
+      expect found == last
+      expect tested.size <= 3 * start.bit_width()
+      expect Set.of(tested).size == tested.size and not tested.has(root)
+    }
+  }
+}

@@ -18,7 +18,7 @@ type World {
 type Pick = distinct u8
 type RunLength = Int where 1 <= it <= 20
 
-type Step = push(Pick, u8, RunLength) | pop(Pick) | truncate(Pick, u8)
+type Step = push(Pick, u8, RunLength) | pop(Pick) | truncate(Pick, u8) | search(Pick, u8)
 
 fn World.picked(self, pick: Pick) -> Held { @held[@held.size - 1 - Int(pick) % @held.size] }
 
@@ -50,6 +50,14 @@ fn World.truncate(edit self, held: Held, size: Size) {
   @hold_prefix(@forest.truncate(held.stack, size), held, min(size, held.entries.size))
 }
 
+// Serial numbers rise on the way up a stack, so a limit on them is a monotone test.
+fn World.search(edit self, held: Held, limit: Int) {
+  found = @forest.last_passing(held.stack, entry => entry.serial < limit)
+  expected = held.entries.find_last_where(entry => entry.serial < limit)
+  expect (found is none) == (expected is none)
+  if found is some(stack) and expected is some(depth) { @hold_prefix(stack, held, depth + 1) }
+}
+
 fn World.check(self) {
   expect @forest.entry_count() == @entry_count
   for held in @held {
@@ -74,6 +82,7 @@ test "every handle reads what a list of its own would" (steps: List<Step>) {
       :push(pick, value, count) => world.push(world.picked(pick), value, count)
       :pop(pick) => world.pop(world.picked(pick))
       :truncate(pick, size) => world.truncate(world.picked(pick), size)
+      :search(pick, limit) => world.search(world.picked(pick), limit)
     }
 
     world.check()
