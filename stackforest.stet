@@ -91,6 +91,16 @@ pub fn Forest.last_passing<T: Owned, E>(
   if found == root { none } else { @stack_at(found) }
 }
 
+// Returns the stack that's topped by the deepest entry that all the stacks have. That's the empty
+// stack if they have none in common, or if no stacks are given. Entries that were pushed separately
+// aren't shared, even if their values are equal. It takes logarithmic time for each stack.
+pub fn Forest.shared_base(self, stacks: [Stack<T>]) -> Stack<T> fails UnknownStack {
+  first = stacks.first() else return Stack.empty()
+  var base = @node_of(first)
+  for stack in stacks { base = @tree.common_ancestor(base, @node_of(stack)) }
+  @stack_at(base)
+}
+
 // Copies a stack's values, from the bottom to the top.
 pub fn Forest.to_list<T: Owned + Copy>(self, stack: Stack<T>) -> List<T> fails UnknownStack {
   var node = @node_of(stack), list = List<T>()

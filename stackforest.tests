@@ -68,6 +68,28 @@ test "a search passes on its test's failure" {
 
 data NotANumber {}
 
+test "the shared base is the deepest entry that all the stacks have" {
+  var forest = Forest<Text>.new()
+  main = forest.pushed(Stack.empty(), ["main"])
+  parse = forest.pushed(main, ["load", "parse"])
+  number = forest.pushed(parse, ["value", "number"])
+  name = forest.pushed(parse, ["name"])
+  print = forest.pushed(main, ["print"])
+  expect forest.shared_base([number, name]) == parse
+  expect forest.shared_base([number, name, print]) == main
+  expect forest.shared_base([parse, number]) == parse
+  expect forest.shared_base([name]) == name and forest.shared_base([name, name]) == name
+}
+
+test "stacks with no entry in common have an empty base, even if their values are equal" {
+  var forest = Forest<Int>.new()
+  first = forest.pushed(Stack.empty(), [1, 2])
+  second = forest.pushed(Stack.empty(), [1, 2])
+  expect forest.shared_base([first, second]).is_empty()
+  expect forest.shared_base([first, Stack.empty()]).is_empty()
+  expect forest.shared_base([]).is_empty()
+}
+
 test "handles are equal only if they have the same entries, and can be keys" {
   var forest = Forest<Int>.new()
   first = forest.pushed(Stack.empty(), [7])

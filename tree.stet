@@ -88,3 +88,22 @@ pub fn Tree.last_passing<E>(self, start: Node, passes: fn(Node) -> Bool fails E)
 
   passing
 }
+
+// Returns the highest node that's on the way to the root from both of two nodes.
+pub fn Tree.common_ancestor(self, first: Node, second: Node) -> Node {
+  require first < @size(), second < @size()
+
+  height = min(@height(first), @height(second))
+  var left = @ancestor(first, height), right = @ancestor(second, height)
+
+  // A jump's length depends only on the height that it starts from, so the two stay level.
+  while left != right {
+    (left, right) = if @nodes[left].jump != @nodes[right].jump {
+      (@nodes[left].jump, @nodes[right].jump)
+    } else {
+      (@nodes[left].parent, @nodes[right].parent)
+    }
+  }
+
+  left
+}

@@ -33,3 +33,15 @@ test "a search tests few nodes, none of them twice, and never the root" {
     }
   }
 }
+
+test "two branches meet where they forked, whatever their lengths" {
+  for fork in 0..=70 {
+    var tree = chain(70), branch = fork
+    for _ in 0..70 {
+      branch = tree.add_child(branch)
+      for trunk in 0..=70 {
+        expect tree.common_ancestor(trunk, branch) == min(trunk, fork)
+      }
+    }
+  }
+}

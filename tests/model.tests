@@ -18,7 +18,12 @@ type World {
 type Pick = distinct u8
 type RunLength = Int where 1 <= it <= 20
 
-type Step = push(Pick, u8, RunLength) | pop(Pick) | truncate(Pick, u8) | search(Pick, u8)
+type Step =
+  | push(Pick, u8, RunLength)
+  | pop(Pick)
+  | truncate(Pick, u8)
+  | search(Pick, u8)
+  | shared_base(List<Pick>)
 
 fn World.picked(self, pick: Pick) -> Held { @held[@held.size - 1 - Int(pick) % @held.size] }
 
@@ -58,6 +63,16 @@ fn World.search(edit self, held: Held, limit: Int) {
   if found is some(stack) and expected is some(depth) { @hold_prefix(stack, held, depth + 1) }
 }
 
+fn World.shared_base(edit self, group: [Held]) {
+  base = @forest.shared_base(group.map(held => held.stack))
+  entries = match group {
+    [first, ..] => first.entries.filter(entry => group.all(held => held.entries.has(entry)))
+    [] => []
+  }
+
+  @held.push(Held { stack: base, entries })
+}
+
 fn World.check(self) {
   expect @forest.entry_count() == @entry_count
   for held in @held {
@@ -83,6 +98,7 @@ test "every handle reads what a list of its own would" (steps: List<Step>) {
       :pop(pick) => world.pop(world.picked(pick))
       :truncate(pick, size) => world.truncate(world.picked(pick), size)
       :search(pick, limit) => world.search(world.picked(pick), limit)
+      :shared_base(picks) => world.shared_base(picks.map(pick => world.picked(pick)))
     }
 
     world.check()
