@@ -22,20 +22,26 @@ pub fn Stack.is_empty(self) -> Bool { @id == 0 }
 pub data UnknownStack {}
 
 UnknownStack is Shown {
-  fn text(self) -> Text { "the stack isn't in this forest" }
+  fn text(self) -> Text { "the stack is from before a sweep, or from another forest" }
 }
 
 // The root has no value, so node n's is values[n - 1]. They're kept apart from the links, so that
 // large values don't slow a walk down.
-pub type Forest<T: Owned> { tree: Tree, values: List<T> }
+//
+// A handle's id is its node's number plus retired_ids, except that the empty stack's is always 0. A
+// sweep retires all the ids that were in use, so no id ever stands for two different stacks.
+pub type Forest<T: Owned> { tree: Tree, values: List<T>, retired_ids: Int }
 
-pub fn Forest.new() -> Forest<T> { Forest { tree: Tree.new(), values: [] } }
+pub fn Forest.new() -> Forest<T> { Forest { tree: Tree.new(), values: [], retired_ids: 0 } }
 
 // The number of entries in the store. An entry that many stacks share counts once.
 pub fn Forest.entry_count(self) -> Size { @values.size }
 
-// Whether the forest accepts this handle.
-pub fn Forest.has(self, stack: Stack<T>) -> Bool { 0 <= stack.id <= @values.size }
+// Whether the forest accepts this handle. It's false for any from before a sweep, unless it's
+// empty.
+pub fn Forest.has(self, stack: Stack<T>) -> Bool {
+  stack.is_empty() or (stack.id > @retired_ids and stack.id - @retired_ids <= @values.size)
+}
 
 // Returns a stack that has the value on top of the given one. It takes amortized constant time.
 pub fn Forest.push(edit self, stack: Stack<T>, take value: T) -> Stack<T> fails UnknownStack {
@@ -113,9 +119,26 @@ pub fn Forest.to_list<T: Owned + Copy>(self, stack: Stack<T>) -> List<T> fails U
   list
 }
 
-fn Forest.node_of(self, stack: Stack<T>) -> Node fails UnknownStack {
-  if not @has(stack) { fail UnknownStack {} }
-  stack.id
+// Drops every entry that isn't in one of the given stacks, and returns a replacement for each of
+// their handles, in the same order. From then on, all older handles are refused, including the ones
+// that were given. It takes time in proportion to the number of entries and handles.
+pub fn Forest.sweep(edit self, keep: [Stack<T>]) -> List<Stack<T>> fails UnknownStack {
+  tips = keep.map(stack => @node_of(stack))
+  @retired_ids += @values.size
+  new_numbers = @tree.prune(tips)
+  old_values = @values.take()
+  for at, value in take old_values {
+    if new_numbers[at + 1] != root { @values.push(value) }
+  }
+
+  tips.map(tip => @stack_at(new_numbers[tip]))
 }
 
-fn Forest.stack_at(self, node: Node) -> Stack<T> { Stack { id: node } }
+fn Forest.node_of(self, stack: Stack<T>) -> Node fails UnknownStack {
+  if not @has(stack) { fail UnknownStack {} }
+  if stack.is_empty() { root } else { stack.id - @retired_ids }
+}
+
+fn Forest.stack_at(self, node: Node) -> Stack<T> {
+  if node == root { Stack.empty() } else { Stack { id: @retired_ids + node } }
+}

@@ -106,10 +106,52 @@ test "a handle that the forest never gave out is refused" {
   expect forest.entry_count() == 0
 }
 
+test "a sweep drops abandoned branches, and the rest still share their entries" {
+  var forest = Forest<Text>.new()
+  _ = forest.pushed(Stack.empty(), ["abandoned"])
+  trunk = forest.pushed(Stack.empty(), ["a", "b"])
+  left = forest.pushed(trunk, ["left"])
+  _ = forest.pushed(left, ["also", "abandoned"])
+  right = forest.pushed(trunk, ["right"])
+
+  kept = forest.sweep([right, Stack.empty(), left, right])
+  expect forest.entry_count() == 4 and kept.size == 4
+  expect forest.to_list(kept[0]) == ["a", "b", "right"]
+  expect forest.to_list(kept[2]) == ["a", "b", "left"]
+  expect kept[1].is_empty() and kept[3] == kept[0]
+  expect forest.to_list(forest.shared_base([kept[0], kept[2]])) == ["a", "b"]
+}
+
+test "a sweep that names nothing empties the forest" {
+  var forest = Forest<Int>.new()
+  _ = forest.pushed(Stack.empty(), [1, 2, 3])
+  expect forest.sweep([]).is_empty() and forest.entry_count() == 0
+  expect forest.sweep([Stack.empty()]) == [Stack.empty()]
+}
+
+test "every call refuses a handle from before a sweep, and changes nothing" {
+  var forest = Forest<Int>.new()
+  stale = forest.pushed(Stack.empty(), [1])
+  fresh = forest.pushed(forest.sweep([stale])[0], [2, 3])
+  expect not forest.has(stale)
+  expect forest.push(stale, 4) fails UnknownStack {}
+  expect forest.size(stale) fails UnknownStack {}
+  expect forest.top(stale) fails UnknownStack {}
+  expect forest.pop(stale) fails UnknownStack {}
+  expect forest.get(stale, 0) fails UnknownStack {}
+  expect forest.truncate(stale, 0) fails UnknownStack {}
+  expect forest.last_passing(stale, _ => true) fails UnknownStack {}
+  expect forest.shared_base([Stack.empty(), stale]) fails UnknownStack {}
+  expect forest.to_list(stale) fails UnknownStack {}
+  expect forest.sweep([fresh, stale]) fails UnknownStack {}
+  expect forest.entry_count() == 3 and forest.to_list(fresh) == [1, 2, 3]
+}
+
 unique type Ticket { number: Int }
 
 test "values don't have to be copyable" {
   var forest = Forest<Ticket>.new()
   stack = forest.push(Stack.empty(), Ticket { number: 4 })
   expect forest.top(stack)?.number == 4
+  expect forest.get(forest.sweep([stack])[0], 0)?.number == 4
 }

@@ -107,3 +107,35 @@ pub fn Tree.common_ancestor(self, first: Node, second: Node) -> Node {
 
   left
 }
+
+// Removes the nodes that aren't on the way to the root from any of `tips`, and numbers the rest
+// afresh, in the same order. Returns each node's new number, which is `root` if it was removed.
+pub fn Tree.prune(edit self, tips: [Node]) -> List<Node> {
+  require every tip in tips { tip < @size() }
+
+  is_reached = @mark_reached(tips)
+
+  // A new tree gives back the memory of the old one. Parents come before their children, so each
+  // has its new number in time.
+  var pruned = Tree.new(), new_numbers = List.filled(@size(), root)
+  for node in 1..@size() {
+    if is_reached[node] {
+      new_numbers[node] = pruned.add_child(new_numbers[@parent(node)])
+    }
+  }
+
+  self = pruned
+  new_numbers
+}
+
+fn Tree.mark_reached(self, tips: [Node]) -> List<Bool> {
+  require every tip in tips { tip < @size() }
+
+  var is_reached = List.filled(@size(), false)
+  for tip in tips { is_reached[tip] = true }
+  for node in reverse 1..@size() {
+    if is_reached[node] { is_reached[@parent(node)] = true }
+  }
+
+  is_reached
+}

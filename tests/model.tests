@@ -10,6 +10,7 @@ data Held { stack: Stack<Entry>, entries: List<Entry> }
 type World {
   forest: Forest<Entry> = Forest.new(),
   held: List<Held> = [Held { stack: Stack.empty(), entries: [] }],
+  stale: List<Stack<Entry>> = [],
   next_serial: Int = 0,
   entry_count: Int = 0,
 }
@@ -24,6 +25,7 @@ type Step =
   | truncate(Pick, u8)
   | search(Pick, u8)
   | shared_base(List<Pick>)
+  | sweep(List<Pick>)
 
 fn World.picked(self, pick: Pick) -> Held { @held[@held.size - 1 - Int(pick) % @held.size] }
 
@@ -73,8 +75,20 @@ fn World.shared_base(edit self, group: [Held]) {
   @held.push(Held { stack: base, entries })
 }
 
+fn World.sweep(edit self, keep: [Held]) {
+  replacements = @forest.sweep(keep.map(held => held.stack))
+  expect replacements.size == keep.size
+  @stale.extend(@held.filter(held => not held.entries.is_empty()).map(held => held.stack))
+  @entry_count = Set.of(keep.flat_map(held => held.entries)).size
+  @held = [Held { stack: Stack.empty(), entries: [] }]
+  for at, held in keep {
+    @held.push(Held { stack: replacements[at], entries: held.entries })
+  }
+}
+
 fn World.check(self) {
   expect @forest.entry_count() == @entry_count
+  expect not @stale.any(stack => @forest.has(stack))
   for held in @held {
     expect @forest.to_list(held.stack) == held.entries
     expect @forest.size(held.stack) == held.entries.size
@@ -99,6 +113,7 @@ test "every handle reads what a list of its own would" (steps: List<Step>) {
       :truncate(pick, size) => world.truncate(world.picked(pick), size)
       :search(pick, limit) => world.search(world.picked(pick), limit)
       :shared_base(picks) => world.shared_base(picks.map(pick => world.picked(pick)))
+      :sweep(picks) => world.sweep(picks.map(pick => world.picked(pick)))
     }
 
     world.check()
