@@ -27,6 +27,9 @@ type Step =
   | shared_base(List<Pick>)
   | sweep(List<Pick>)
 
+// Every handle is checked after every step, so the time grows with the square of their number.
+type Steps = List<Step> where it.size <= 64
+
 fn World.picked(self, pick: Pick) -> Held { @held[@held.size - 1 - Int(pick) % @held.size] }
 
 fn World.push(edit self, base: Held, value: u8, count: RunLength) {
@@ -104,7 +107,7 @@ fn World.check(self) {
   }
 }
 
-test "every handle reads what a list of its own would" (steps: List<Step>) {
+test "every handle reads what a list of its own would" (steps: Steps) {
   var world = World {}
   for step in steps {
     match step {
