@@ -5,7 +5,7 @@
 
 pub module
 
-import ./tree { Node, Tree, root }
+import ./tree { Node, Tree, kept_count, root }
 
 // A handle of eight bytes. Two handles are equal if they have the very same entries, and not just
 // equal values. Nothing ties a handle to one forest, so use it only with the one that it came from.
@@ -31,8 +31,15 @@ UnknownStack is Shown {
 // A handle's id is its node's number plus retired_ids, except that the empty stack's is always 0. A
 // sweep retires all the ids that were in use, so no id ever stands for two different stacks.
 pub type Forest<T: Owned> { tree: Tree, values: List<T>, retired_ids: Int }
+  claim @tree.size() == @values.size + 1 and @retired_ids >= 0
+  // A handle that a sweep has retired stays retired.
+  claim every pub method { @retired_ids >= old @retired_ids }
 
-pub fn Forest.new() -> Forest<T> { Forest { tree: Tree.new(), values: [], retired_ids: 0 } }
+pub fn Forest.new() -> Forest<T> {
+  claim result.entry_count() == 0
+
+  Forest { tree: Tree.new(), values: [], retired_ids: 0 }
+}
 
 // The number of entries in the store. An entry that many stacks share counts once.
 pub fn Forest.entry_count(self) -> Size { @values.size }
@@ -40,11 +47,37 @@ pub fn Forest.entry_count(self) -> Size { @values.size }
 // Whether the forest accepts this handle. It's false for any from before a sweep, unless it's
 // empty.
 pub fn Forest.has(self, stack: Stack<T>) -> Bool {
+  claim if stack.is_empty() { result and @contents(stack).is_empty() }
+  claim if @has_retired(stack) { not result }
+
   stack.is_empty() or (stack.id > @retired_ids and stack.id - @retired_ids <= @values.size)
 }
 
 // Returns a stack that has the value on top of the given one. It takes amortized constant time.
 pub fn Forest.push(edit self, stack: Stack<T>, take value: T) -> Stack<T> fails UnknownStack {
+  claim fails == not (old self).has(stack)
+  claim if fails { identical(self, old self) }
+  claim if succeeds {
+    @has(result) and not (old self).has(result) and @entry_count() == old @entry_count() + 1
+  }
+
+  claim if succeeds {
+    identical(@contents(result), (old self).contents(stack) + [old value])
+  }
+
+  claim if succeeds {
+    @entries(result)[..@entries(result).size - 1] == (old self).entries(stack)
+  }
+
+  // A push never changes what any existing handle reads.
+  claim every other: Stack<T> {
+    if (old self).has(other) {
+      @has(other)
+        and @entries(other) == (old self).entries(other)
+        and identical(@contents(other), (old self).contents(other))
+    }
+  }
+
   node = @tree.add_child(@node_of(stack))
   @values.push(value)
   @stack_at(node)
@@ -52,17 +85,27 @@ pub fn Forest.push(edit self, stack: Stack<T>, take value: T) -> Stack<T> fails 
 
 // The number of entries in a stack.
 pub fn Forest.size(self, stack: Stack<T>) -> Size fails UnknownStack {
+  claim fails == not @has(stack)
+  claim if succeeds { result == @contents(stack).size }
+
   @tree.height(@node_of(stack))
 }
 
 // Returns the value that was pushed last, or none if the stack is empty.
 pub fn Forest.top(self, stack: Stack<T>) -> read T? fails UnknownStack {
+  claim fails == not @has(stack)
+  claim if succeeds { identical(result, @contents(stack).last()) }
+
   node = @node_of(stack)
   if node == root { none } else { @values[node - 1] }
 }
 
 // Returns the stack without its top entry, or none if it's empty.
 pub fn Forest.pop(self, stack: Stack<T>) -> Stack<T>? fails UnknownStack {
+  claim fails == not @has(stack)
+  claim if succeeds { (result is none) == @contents(stack).is_empty() }
+  claim if succeeds and result is some(rest) { @is_cut_to(stack, @contents(stack).size - 1, rest) }
+
   node = @node_of(stack)
   if node == root { none } else { @stack_at(@tree.parent(node)) }
 }
@@ -70,6 +113,9 @@ pub fn Forest.pop(self, stack: Stack<T>) -> Stack<T>? fails UnknownStack {
 // Returns the value that has `depth` entries below it, so the bottom one is at depth 0. Returns
 // none if the stack has no such entry. It takes logarithmic time.
 pub fn Forest.get(self, stack: Stack<T>, depth: Int) -> read T? fails UnknownStack {
+  claim fails == not @has(stack)
+  claim if succeeds { identical(result, @contents(stack).get(depth)) }
+
   node = @node_of(stack)
   if not 0 <= depth < @tree.height(node) { return none }
   @values[@tree.ancestor(node, depth + 1) - 1]
@@ -78,6 +124,9 @@ pub fn Forest.get(self, stack: Stack<T>, depth: Int) -> read T? fails UnknownSta
 // Returns the stack of the lowest `size` entries, or the whole stack if it has no more than that.
 // It takes logarithmic time.
 pub fn Forest.truncate(self, stack: Stack<T>, size: Size) -> Stack<T> fails UnknownStack {
+  claim fails == not @has(stack)
+  claim if succeeds { @is_cut_to(stack, min(size, @contents(stack).size), result) }
+
   node = @node_of(stack)
   if size >= @tree.height(node) { stack } else { @stack_at(@tree.ancestor(node, size)) }
 }
@@ -109,8 +158,14 @@ pub fn Forest.shared_base(self, stacks: [Stack<T>]) -> Stack<T> fails UnknownSta
 
 // Copies a stack's values, from the bottom to the top.
 pub fn Forest.to_list<T: Owned + Copy>(self, stack: Stack<T>) -> List<T> fails UnknownStack {
+  claim fails == not @has(stack)
+  claim if succeeds { identical(result, @contents(stack)) }
+
   var node = @node_of(stack), list = List<T>()
   while node != root {
+    invariant node < @tree.size()
+    invariant identical(@values_along(@tree.path(node)) + list.reversed(), @contents(stack))
+
     list.push(@values[node - 1])
     node = @tree.parent(node)
   }
@@ -123,13 +178,64 @@ pub fn Forest.to_list<T: Owned + Copy>(self, stack: Stack<T>) -> List<T> fails U
 // their handles, in the same order. From then on, all older handles are refused, including the ones
 // that were given. It takes time in proportion to the number of entries and handles.
 pub fn Forest.sweep(edit self, keep: [Stack<T>]) -> List<Stack<T>> fails UnknownStack {
+  claim fails == keep.any(stack => not (old self).has(stack))
+  claim if fails { identical(self, old self) }
+
+  // Each replacement reads what its handle did.
+  claim if succeeds {
+    result.size == keep.size and every at, stack in keep {
+      @has(result[at]) and identical(@contents(result[at]), (old self).contents(stack))
+    }
+  }
+
+  // The entries that remain are as many as those that could be reached.
+  claim if succeeds {
+    @entry_count()
+      == range_list(1, old @entry_count() + 1).count(entry => (old self).is_in_any(keep, entry))
+  }
+
+  // Two replacements share an entry just where their handles did.
+  claim if succeeds {
+    every i in 0..keep.size {
+      every j in 0..keep.size {
+        every depth: Size {
+          @is_shared(result[i], result[j], depth) == (old self).is_shared(keep[i], keep[j], depth)
+        }
+      }
+    }
+  }
+
+  claim if succeeds {
+    every stack: Stack<T> {
+      if (old self).has(stack) and not stack.is_empty() { @has_retired(stack) }
+    }
+  }
+
   tips = keep.map(stack => @node_of(stack))
   @retired_ids += @values.size
   new_numbers = @tree.prune(tips)
+  spec pruned = @tree
   old_values = @values.take()
+  spec before = old_values
   for at, value in take old_values {
+    invariant identical(@tree, pruned) and @retired_ids == old @retired_ids + before.size
+    invariant @values.size == kept_count(new_numbers[..at + 1])
+    invariant every node in 1..=at {
+      if new_numbers[node] != root {
+        new_numbers[node] <= @values.size
+          and identical(@values[new_numbers[node] - 1], before[node - 1])
+      }
+    }
+
     if new_numbers[at + 1] != root { @values.push(value) }
   }
+
+  prove every entry in 1..new_numbers.size {
+    (new_numbers[entry] != root) == (old self).is_in_any(keep, entry)
+  }
+
+  prove kept_count(new_numbers)
+    == range_list(1, new_numbers.size).count(entry => new_numbers[entry] != root)
 
   tips.map(tip => @stack_at(new_numbers[tip]))
 }
@@ -142,3 +248,40 @@ fn Forest.node_of(self, stack: Stack<T>) -> Node fails UnknownStack {
 fn Forest.stack_at(self, node: Node) -> Stack<T> {
   if node == root { Stack.empty() } else { Stack { id: @retired_ids + node } }
 }
+
+// The claims above are written in terms of these definitions, which callers' proofs can use too.
+
+// A number for each of a stack's entries, from the bottom up. Stacks that share an entry have the
+// same number for it.
+pub spec fn Forest.entries(self, stack: Stack<T>) -> [Int] {
+  @tree.path(if stack.is_empty() { root } else { stack.id - @retired_ids })
+}
+
+// A stack's values, from the bottom up.
+pub spec fn Forest.contents(self, stack: Stack<T>) -> [T] { @values_along(@entries(stack)) }
+
+spec fn Forest.values_along(self, path: [Int]) -> [T] {
+  require every node in path { 0 < node <= @values.size }
+
+  path.map(node => @values[node - 1])
+}
+
+// Whether `lower` is a handle to the lowest `size` entries of `stack`, and to no others.
+pub spec fn Forest.is_cut_to(self, stack: Stack<T>, size: Int, lower: Stack<T>) -> Bool {
+  @has(lower)
+    and 0 <= size <= @entries(stack).size
+    and @entries(lower) == @entries(stack)[..size]
+    and identical(@contents(lower), @contents(stack)[..size])
+}
+
+// Whether two stacks both have an entry at this depth, and it's the same one.
+pub spec fn Forest.is_shared(self, first: Stack<T>, second: Stack<T>, depth: Int) -> Bool {
+  @entries(first).get(depth) is some(entry) and @entries(second).get(depth) == entry
+}
+
+pub spec fn Forest.is_in_any(self, stacks: [Stack<T>], entry: Int) -> Bool {
+  any stack in stacks { @entries(stack).has(entry) }
+}
+
+// Whether a handle is from before a sweep.
+pub spec fn Forest.has_retired(self, stack: Stack<T>) -> Bool { 0 < stack.id <= @retired_ids }

@@ -9,6 +9,10 @@
 //
 // A walk takes the jump unless that goes too far, and so needs a logarithmic number of steps.
 
+part proofs/tree
+
+import ./skew
+
 pub type Node = Size
 
 pub const root: Node = 0
@@ -21,8 +25,12 @@ fn Links.jump_length(self) -> Int { @height - @jump_height }
 
 // A node's number is its place in the list, so it's always greater than its parent's.
 pub type Tree { nodes: List<Links> }
+  claim @nodes.size > 0
+  claim every node in 0..@nodes.size { is_linked(@nodes, node) }
 
 pub fn Tree.new() -> Tree {
+  claim result.size() == 1
+
   Tree { nodes: [Links { parent: root, height: 0, jump: root, jump_height: 0 }] }
 }
 
@@ -31,6 +39,7 @@ pub fn Tree.size(self) -> Size { @nodes.size }
 
 pub fn Tree.height(self, node: Node) -> Size {
   require node < @size()
+  claim result == @path(node).size
 
   @nodes[node].height
 }
@@ -38,12 +47,16 @@ pub fn Tree.height(self, node: Node) -> Size {
 // The root is its own parent.
 pub fn Tree.parent(self, node: Node) -> Node {
   require node < @size()
+  claim if node != root { result < node and @path(node) == @path(result) + [node] }
 
   @nodes[node].parent
 }
 
 pub fn Tree.add_child(edit self, parent: Node) -> Node {
   require parent < @size()
+  claim result == old @size() and @size() == old @size() + 1
+  claim @path(result) == (old self).path(parent) + [result]
+  claim every node in 0..result { @path(node) == (old self).path(node) }
 
   // If the two jumps that lead down from the parent are equally long, the new one spans them both.
   first = @nodes[parent]
@@ -55,15 +68,26 @@ pub fn Tree.add_child(edit self, parent: Node) -> Node {
   }
 
   @nodes.push(Links { parent, height: first.height + 1, jump, jump_height })
+  prove every node in 0..old @nodes.size { path_in(@nodes, node) == path_in(old @nodes, node) } by {
+    paths_survive_growth(old @nodes, @nodes, node)
+  }
+
+  prove every node in 0..old @nodes.size { is_linked(@nodes, node) }
+  prove is_linked(@nodes, @nodes.size - 1)
+
   @nodes.size - 1
 }
 
 // Returns the node at a given height on the way from `start` to the root.
 pub fn Tree.ancestor(self, start: Node, height: Size) -> Node {
   require start < @size(), height <= @height(start)
+  claim result <= start and @path(result) == @path(start)[..height]
 
   var node = start
   while @nodes[node].height > height {
+    invariant node <= start and @nodes[node].height >= height
+    invariant @path(node).is_prefix_of(@path(start))
+
     links = @nodes[node]
     node = if links.jump_height >= height { links.jump } else { links.parent }
   }
@@ -112,6 +136,13 @@ pub fn Tree.common_ancestor(self, first: Node, second: Node) -> Node {
 // afresh, in the same order. Returns each node's new number, which is `root` if it was removed.
 pub fn Tree.prune(edit self, tips: [Node]) -> List<Node> {
   require every tip in tips { tip < @size() }
+  claim result.size == old @size() and result[root] == root
+  claim every node in 1..result.size { (result[node] != root) == (old self).leads_to(tips, node) }
+  claim is_one_to_one(result)
+  claim is_in_order(result) and @size() == 1 + kept_count(result)
+  claim every tip in tips {
+    result[tip] < @size() and @path(result[tip]) == renumbered((old self).path(tip), result)
+  }
 
   is_reached = @mark_reached(tips)
 
@@ -119,9 +150,29 @@ pub fn Tree.prune(edit self, tips: [Node]) -> List<Node> {
   // has its new number in time.
   var pruned = Tree.new(), new_numbers = List.filled(@size(), root)
   for node in 1..@size() {
+    invariant new_numbers.size == @size() and new_numbers[root] == root
+    invariant every other in 1..@size() {
+      (new_numbers[other] != root) == (other < node and is_reached[other])
+    }
+
+    invariant every number in new_numbers { number < pruned.size() }
+    invariant pruned.size() == 1 + kept_count(new_numbers[..node])
+    invariant is_in_order(new_numbers) and is_one_to_one(new_numbers)
+    invariant every other in 1..node {
+      if is_reached[other] {
+        pruned.nodes[new_numbers[other]].parent == new_numbers[@nodes[other].parent]
+      }
+    }
+
     if is_reached[node] {
       new_numbers[node] = pruned.add_child(new_numbers[@parent(node)])
     }
+  }
+
+  prove every tip in tips {
+    pruned.path(new_numbers[tip]) == renumbered(@path(tip), new_numbers)
+  } by {
+    paths_follow_parents(self, pruned, new_numbers, tip)
   }
 
   self = pruned
@@ -130,12 +181,111 @@ pub fn Tree.prune(edit self, tips: [Node]) -> List<Node> {
 
 fn Tree.mark_reached(self, tips: [Node]) -> List<Bool> {
   require every tip in tips { tip < @size() }
+  claim result.size == @size()
+  claim every node in 1..@size() { result[node] == @leads_to(tips, node) }
+  claim every node in 1..@size() {
+    if result[node] { result[@nodes[node].parent] }
+  }
+
+  claim every tip in tips { result[tip] }
 
   var is_reached = List.filled(@size(), false)
-  for tip in tips { is_reached[tip] = true }
+  for at, tip in tips {
+    invariant is_reached.size == @size()
+    invariant every done in tips[..at] { is_reached[done] }
+    invariant every node in 1..@size() {
+      if is_reached[node] { @leads_to(tips, node) }
+    }
+
+    prove if tip != root { @path(tip).has(tip) }
+    is_reached[tip] = true
+  }
+
   for node in reverse 1..@size() {
+    invariant is_reached.size == @size()
+    invariant every tip in tips { is_reached[tip] }
+    invariant every other in 1..@size() {
+      if is_reached[other] { @leads_to(tips, other) }
+    }
+
+    invariant every done in node..@size() {
+      if is_reached[done] { is_reached[@nodes[done].parent] }
+    }
+
+    prove every tip in tips {
+      if @path(tip).has(node) and @nodes[node].parent != root {
+        @path(tip).has(@nodes[node].parent)
+      }
+    } by {
+      path_has_parents(@nodes, tip, node)
+    }
+
     if is_reached[node] { is_reached[@parent(node)] = true }
   }
 
+  prove every tip in tips {
+    every node in @path(tip) { is_reached[node] }
+  } by {
+    marks_cover_path(@nodes, is_reached, tip)
+  }
+
   is_reached
+}
+
+// The claims above are written in terms of these definitions.
+
+// The nodes on the way up from the root to a node, without the root. It ignores the jumps.
+pub spec fn Tree.path(self, node: Int) -> [Int] { path_in(@nodes, node) }
+
+spec fn path_in(nodes: [Links], node: Int) -> [Int] {
+  decreases node
+  claim every member in result { 0 < member <= node and member < nodes.size }
+
+  if 0 < node < nodes.size and nodes[node].parent < node {
+    path_in(nodes, nodes[node].parent) + [node]
+  } else {
+    []
+  }
+}
+
+// Whether a node is on the path to any of `tips`.
+pub spec fn Tree.leads_to(self, tips: [Node], node: Int) -> Bool {
+  any tip in tips { @path(tip).has(node) }
+}
+
+pub spec fn kept_count(new_numbers: [Node]) -> Int { new_numbers.count(number => number != root) }
+
+// The nodes that are kept are numbered 1, 2, 3 and so on.
+pub spec fn is_in_order(new_numbers: [Node]) -> Bool {
+  every node, number in new_numbers {
+    number == root or number == 1 + kept_count(new_numbers[..node])
+  }
+}
+
+pub spec fn is_one_to_one(new_numbers: [Node]) -> Bool {
+  every i, first in new_numbers {
+    every j, second in new_numbers { first == root or first != second or i == j }
+  }
+}
+
+pub spec fn renumbered(path: [Int], new_numbers: [Node]) -> [Int] {
+  require every node in path { 0 <= node < new_numbers.size }
+
+  path.map(node => Int(new_numbers[node]))
+}
+
+// A node's height is right, and its jump lands on its own path, where the pattern says.
+spec fn is_linked(nodes: [Links], node: Int) -> Bool {
+  require 0 <= node < nodes.size
+
+  links = nodes[node]
+  path = path_in(nodes, node)
+  (if node == root {
+    links.parent == root and links.jump == root
+  } else {
+    links.jump <= links.parent < node
+  })
+    and links.height == path.size
+    and links.jump_height == skew.landing(links.height)
+    and path_in(nodes, links.jump) == path[..links.jump_height]
 }

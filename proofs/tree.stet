@@ -1,0 +1,56 @@
+// Lemmas about paths.
+
+part of tree
+
+proof fn paths_survive_growth(before: [Links], after: [Links], node: Int) {
+  require before.is_prefix_of(after), node < before.size
+  decreases node
+  claim path_in(after, node) == path_in(before, node)
+
+  if 0 < node and before[node].parent < node {
+    paths_survive_growth(before, after, before[node].parent)
+  }
+}
+
+proof fn path_has_parents(nodes: [Links], tip: Int, node: Int) {
+  require 0 < node < nodes.size, 0 < nodes[node].parent < node
+  require every other in 1..nodes.size { nodes[other].parent < other }
+  decreases tip
+  claim if path_in(nodes, tip).has(node) { path_in(nodes, tip).has(nodes[node].parent) }
+
+  if node < tip < nodes.size { path_has_parents(nodes, nodes[tip].parent, node) }
+}
+
+// If each marked node's parent is marked, then so is the whole path to a marked node.
+proof fn marks_cover_path(nodes: [Links], is_marked: [Bool], tip: Int) {
+  require is_marked.size == nodes.size, 0 <= tip < nodes.size, is_marked[tip]
+  require every node in 1..nodes.size {
+    nodes[node].parent < node and (not is_marked[node] or is_marked[nodes[node].parent])
+  }
+
+  decreases tip
+  claim every node in path_in(nodes, tip) { is_marked[node] }
+
+  if tip > 0 { marks_cover_path(nodes, is_marked, nodes[tip].parent) }
+}
+
+// If a copy of some nodes gives each the same parent, then it gives each the same path.
+proof fn paths_follow_parents(tree: Tree, pruned: Tree, new_numbers: [Node], tip: Int) {
+  require new_numbers.size == tree.size(), new_numbers[root] == root
+  require every number in new_numbers { number < pruned.size() }
+  require every node in 1..tree.size() {
+    if new_numbers[node] != root {
+      parent = tree.nodes[node].parent
+      pruned.nodes[new_numbers[node]].parent == new_numbers[parent]
+        and (parent == root or new_numbers[parent] != root)
+    }
+  }
+
+  require 0 <= tip < tree.size(), tip == root or new_numbers[tip] != root
+  decreases tip
+  claim pruned.path(new_numbers[tip]) == renumbered(tree.path(tip), new_numbers)
+
+  if tip != root {
+    paths_follow_parents(tree, pruned, new_numbers, tree.nodes[tip].parent)
+  }
+}
