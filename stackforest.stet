@@ -142,6 +142,27 @@ pub fn Forest.last_passing<T: Owned, E>(
   stack: Stack<T>,
   passes: fn(T) -> Bool fails E,
 ) -> Stack<T>? fails UnknownStack | E {
+  claim (fails UnknownStack) == not @has(stack)
+  claim if succeeds and result is some(found) {
+    @is_cut_to(stack, @contents(found).size, found)
+      and @contents(found).last() is some(value)
+      and passes(value)
+  }
+
+  // If just the lowest `count` entries pass, it finds the highest of them.
+  claim if succeeds {
+    every count in 0..=@contents(stack).size {
+      if every depth, value in @contents(stack) {
+        passes(value) returns passed and passed == (depth < count)
+      } {
+        @contents(result else Stack.empty()).size == count
+      }
+    }
+  }
+
+  // If the top passes, it finds the top. That covers a test that's monotone the other way.
+  claim if succeeds and @contents(stack).last() is some(value) and passes(value) { result == stack }
+
   found = @tree.last_passing(@node_of(stack), node => passes(@values[node - 1]))
   if found == root { none } else { @stack_at(found) }
 }
@@ -150,9 +171,35 @@ pub fn Forest.last_passing<T: Owned, E>(
 // stack if they have none in common, or if no stacks are given. Entries that were pushed separately
 // aren't shared, even if their values are equal. It takes logarithmic time for each stack.
 pub fn Forest.shared_base(self, stacks: [Stack<T>]) -> Stack<T> fails UnknownStack {
+  claim fails == stacks.any(stack => not @has(stack))
+  claim if succeeds and stacks.is_empty() { result.is_empty() }
+
+  // Every stack has all of the base's entries, and at no greater depth do they all share one.
+  claim if succeeds {
+    every stack in stacks { @is_cut_to(stack, @contents(result).size, result) }
+  }
+
+  claim if succeeds and not stacks.is_empty() {
+    every depth in @contents(result).size..@contents(stacks[0]).size {
+      any stack in stacks { not @is_shared(stacks[0], stack, depth) }
+    }
+  }
+
   first = stacks.first() else return Stack.empty()
   var base = @node_of(first)
-  for stack in stacks { base = @tree.common_ancestor(base, @node_of(stack)) }
+  for at, stack in stacks {
+    invariant base < @tree.size() and @tree.path(base).is_prefix_of(@entries(first))
+    invariant every done in stacks[..at] {
+      @has(done) and @tree.path(base).is_prefix_of(@entries(done))
+    }
+
+    invariant every depth in @tree.path(base).size..@entries(first).size {
+      any other in stacks { not @is_shared(first, other, depth) }
+    }
+
+    base = @tree.common_ancestor(base, @node_of(stack))
+  }
+
   @stack_at(base)
 }
 

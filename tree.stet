@@ -99,12 +99,23 @@ pub fn Tree.ancestor(self, start: Node, height: Size) -> Node {
 // root counts as passing, and is never tested.
 pub fn Tree.last_passing<E>(self, start: Node, passes: fn(Node) -> Bool fails E) -> Node fails E {
   require start < @size()
+  claim if succeeds { result <= start and @path(result).is_prefix_of(@path(start)) }
+  claim if succeeds { result == root or passes(result) }
+  claim if succeeds and result != start {
+    @path(start).get(@path(result).size) is some(next) and not passes(next) and not passes(start)
+  }
 
   if start == root or passes(start) { return start }
 
   // This is a binary search, so it tests no node twice.
   var passing = root, failing = start
   while @nodes[failing].parent != passing {
+    invariant passing < failing <= start
+      and (passing == root or passes(passing))
+      and not passes(failing)
+    invariant @path(passing).is_prefix_of(@path(failing))
+      and @path(failing).is_prefix_of(@path(start))
+
     links = @nodes[failing]
     between = if links.jump > passing { links.jump } else { links.parent }
     if passes(between) { passing = between } else { failing = between }
@@ -116,12 +127,42 @@ pub fn Tree.last_passing<E>(self, start: Node, passes: fn(Node) -> Bool fails E)
 // Returns the highest node that's on the way to the root from both of two nodes.
 pub fn Tree.common_ancestor(self, first: Node, second: Node) -> Node {
   require first < @size(), second < @size()
+  claim result <= first
+  claim @path(result).is_prefix_of(@path(first)) and @path(result).is_prefix_of(@path(second))
+  claim every depth in @path(result).size..min(@path(first).size, @path(second).size) {
+    @path(first)[depth] != @path(second)[depth]
+  }
 
   height = min(@height(first), @height(second))
   var left = @ancestor(first, height), right = @ancestor(second, height)
 
   // A jump's length depends only on the height that it starts from, so the two stay level.
   while left != right {
+    invariant left <= first and right <= second and @path(left).size == @path(right).size
+    invariant @path(left).is_prefix_of(@path(first)) and @path(right).is_prefix_of(@path(second))
+    invariant every depth in @path(left).size..height {
+      @path(first)[depth] != @path(second)[depth]
+    }
+
+    // Paths that have parted never meet again, so a jump can't pass over a shared node.
+    spec landing = @nodes[left].jump_height
+    proof path_ends_at_node(self, @nodes[left].jump)
+    proof path_ends_at_node(self, @nodes[right].jump)
+    prove @path(@nodes[left].jump) == @path(first)[..landing]
+    prove @path(@nodes[right].jump) == @path(second)[..landing]
+    prove if @nodes[left].jump != @nodes[right].jump {
+      @path(first)[..landing] != @path(second)[..landing]
+    }
+
+    prove every depth in landing..height {
+      if @path(first)[depth] == @path(second)[depth] {
+        @path(first)[..landing] == @path(second)[..landing]
+      }
+    } by {
+      path_to_member(@nodes, first, depth)
+      path_to_member(@nodes, second, depth)
+    }
+
     (left, right) = if @nodes[left].jump != @nodes[right].jump {
       (@nodes[left].jump, @nodes[right].jump)
     } else {

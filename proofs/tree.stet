@@ -54,3 +54,17 @@ proof fn paths_follow_parents(tree: Tree, pruned: Tree, new_numbers: [Node], tip
     paths_follow_parents(tree, pruned, new_numbers, tree.nodes[tip].parent)
   }
 }
+
+// The path to a node that's on another path is the start of that path.
+proof fn path_to_member(nodes: [Links], node: Int, at: Int) {
+  require 0 <= at < path_in(nodes, node).size
+  decreases node
+  claim path_in(nodes, path_in(nodes, node)[at]) == path_in(nodes, node)[..at + 1]
+
+  if at < path_in(nodes, node).size - 1 { path_to_member(nodes, nodes[node].parent, at) }
+}
+
+proof fn path_ends_at_node(tree: Tree, node: Int) {
+  require 0 <= node < tree.size()
+  claim (tree.path(node).last() else root) == node
+}
