@@ -11,3 +11,120 @@ pub spec fn landing(height: Int) -> Int {
   second = landing(first)
   if parent - first == first - second { second } else { parent }
 }
+
+// The most steps that a walk down from `height` can take, if it's known not to go below `floor`.
+// It tries the jump if that's above the floor, and otherwise the parent. Then it either goes on
+// from there, or has learned of a higher floor.
+pub spec fn most_steps(height: Int, floor: Int) -> Int {
+  decreases height - floor
+  claim result >= 1
+
+  if height <= floor + 1 { return 1 }
+  tried = if floor < landing(height) < height { landing(height) } else { height - 1 }
+  1 + max(most_steps(tried, floor), most_steps(height, tried))
+}
+
+// The number of binary digits in n, which is 20 for a million.
+pub spec fn binary_digits(n: Int) -> Int {
+  decreases n
+  claim result >= 0 and (result == 0) == (n <= 0)
+
+  if n <= 0 { 0 } else { 1 + binary_digits(n / 2) }
+}
+
+pub proof fn walks_are_logarithmic(height: Int) {
+  require height > 0
+  claim most_steps(height, 0) <= 3 * binary_digits(height)
+
+  below = landing(height)
+  jumps_keep_growing(height)
+  rank_is_at_most(height, height)
+  steps_within_jump(height, below)
+  if below > 0 { steps_along_growing_jumps(below, height) }
+}
+
+// A jump of rank r has the length 2^r - 1.
+spec fn rank(height: Int) -> Int { binary_digits(height - landing(height)) }
+
+spec fn length_of_rank(r: Int) -> Int {
+  decreases r
+
+  if r <= 0 { 0 } else { 2 * length_of_rank(r - 1) + 1 }
+}
+
+// Whether each jump on the way down from a height is longer than the one before.
+spec fn has_growing_jumps(height: Int) -> Bool {
+  decreases height
+
+  below = landing(height)
+  below == 0 or (rank(below) > rank(height) and has_growing_jumps(below))
+}
+
+proof fn length_follows_rank(height: Int) {
+  require height >= 0
+  decreases height
+  claim height - landing(height) == length_of_rank(rank(height))
+
+  if height > 0 { length_follows_rank(height - 1) }
+}
+
+// Only the first two jumps on the way down can be equally long, as only the lowest digit of a
+// skew-binary number that isn't 0 can be 2.
+proof fn jumps_keep_growing(height: Int) {
+  require height > 0
+  decreases height
+  claim has_growing_jumps(landing(height))
+  claim landing(height) == 0 or rank(landing(height)) >= rank(height)
+
+  if height > 1 {
+    jumps_keep_growing(height - 1)
+    length_follows_rank(height - 1)
+    length_follows_rank(landing(height - 1))
+  }
+}
+
+proof fn rank_is_at_most(height: Int, top: Int) {
+  require 0 <= height <= top
+  claim rank(height) <= binary_digits(top)
+
+  digits_only_grow(height - landing(height), top)
+}
+
+pub proof fn digits_only_grow(smaller: Int, larger: Int) {
+  require smaller <= larger
+  decreases smaller
+  claim binary_digits(smaller) <= binary_digits(larger)
+
+  if smaller > 0 { digits_only_grow(smaller / 2, larger / 2) }
+}
+
+// Once a jump goes too far, every two steps halve what's left.
+proof fn steps_within_jump(height: Int, floor: Int) {
+  require landing(height) <= floor < height, height > 0
+  decreases height
+  claim most_steps(height, floor) < 2 * rank(height)
+
+  parent = height - 1
+  middle = landing(parent)
+  if floor < parent {
+    prove rank(parent) == rank(height) - 1 and rank(middle) == rank(parent)
+    if floor < middle {
+      steps_within_jump(middle, floor)
+      steps_within_jump(parent, middle)
+    } else {
+      steps_within_jump(parent, floor)
+    }
+  }
+}
+
+// Until then, every step goes to a longer jump.
+proof fn steps_along_growing_jumps(height: Int, top: Int) {
+  require 0 < height <= top, has_growing_jumps(height)
+  decreases height
+  claim most_steps(height, 0) <= 3 * binary_digits(top) - rank(height)
+
+  below = landing(height)
+  rank_is_at_most(height, top)
+  steps_within_jump(height, below)
+  if below > 0 { steps_along_growing_jumps(below, top) }
+}

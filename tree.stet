@@ -11,6 +11,7 @@
 
 part proofs/tree
 
+import cost
 import ./skew
 
 pub type Node = Size
@@ -54,6 +55,7 @@ pub fn Tree.parent(self, node: Node) -> Node {
 
 pub fn Tree.add_child(edit self, parent: Node) -> Node {
   require parent < @size()
+  claim cost.steps() <= 1
   claim result == old @size() and @size() == old @size() + 1
   claim @path(result) == (old self).path(parent) + [result]
   claim every node in 0..result { @path(node) == (old self).path(node) }
@@ -82,13 +84,21 @@ pub fn Tree.add_child(edit self, parent: Node) -> Node {
 pub fn Tree.ancestor(self, start: Node, height: Size) -> Node {
   require start < @size(), height <= @height(start)
   claim result <= start and @path(result) == @path(start)[..height]
+  claim cost.steps() <= 3 * skew.binary_digits(@height(start))
 
+  proof if start != root { skew.walks_are_logarithmic(@height(start)) }
+  spec var floor = 0
   var node = start
   while @nodes[node].height > height {
     invariant node <= start and @nodes[node].height >= height
     invariant @path(node).is_prefix_of(@path(start))
+    invariant 0 <= floor <= height
+    invariant cost.steps()
+        + (if @height(node) > height { skew.most_steps(@height(node), floor) } else { 0 })
+      <= 3 * skew.binary_digits(@height(start))
 
     links = @nodes[node]
+    spec floor = if links.jump_height < height { max(floor, links.jump_height) } else { floor }
     node = if links.jump_height >= height { links.jump } else { links.parent }
   }
 
@@ -105,7 +115,10 @@ pub fn Tree.last_passing<E>(self, start: Node, passes: fn(Node) -> Bool fails E)
     @path(start).get(@path(result).size) is some(next) and not passes(next) and not passes(start)
   }
 
-  if start == root or passes(start) { return start }
+  claim run_test.calls.size <= 3 * skew.binary_digits(@height(start))
+
+  proof if start != root { skew.walks_are_logarithmic(@height(start)) }
+  if start == root or run_test(start, passes) { return start }
 
   // This is a binary search, so it tests no node twice.
   var passing = root, failing = start
@@ -115,14 +128,20 @@ pub fn Tree.last_passing<E>(self, start: Node, passes: fn(Node) -> Bool fails E)
       and not passes(failing)
     invariant @path(passing).is_prefix_of(@path(failing))
       and @path(failing).is_prefix_of(@path(start))
+    invariant run_test.calls.size + skew.most_steps(@height(failing), @height(passing))
+      <= 1 + 3 * skew.binary_digits(@height(start))
 
     links = @nodes[failing]
+    prove (links.jump > passing) == (links.jump_height > @height(passing))
     between = if links.jump > passing { links.jump } else { links.parent }
-    if passes(between) { passing = between } else { failing = between }
+    if run_test(between, passes) { passing = between } else { failing = between }
   }
 
   passing
 }
+
+// A claim can count the calls of a named function, but not those of a closure.
+fn run_test<E>(node: Node, passes: fn(Node) -> Bool fails E) -> Bool fails E { passes(node) }
 
 // Returns the highest node that's on the way to the root from both of two nodes.
 pub fn Tree.common_ancestor(self, first: Node, second: Node) -> Node {
@@ -133,7 +152,13 @@ pub fn Tree.common_ancestor(self, first: Node, second: Node) -> Node {
     @path(first)[depth] != @path(second)[depth]
   }
 
+  claim cost.steps() <= 9 * skew.binary_digits(@size() - 1)
+
   height = min(@height(first), @height(second))
+  proof skew.digits_only_grow(@height(first), @size() - 1)
+  proof skew.digits_only_grow(@height(second), @size() - 1)
+  proof if height > 0 { skew.walks_are_logarithmic(height) }
+  spec var floor = 0
   var left = @ancestor(first, height), right = @ancestor(second, height)
 
   // A jump's length depends only on the height that it starts from, so the two stay level.
@@ -143,6 +168,10 @@ pub fn Tree.common_ancestor(self, first: Node, second: Node) -> Node {
     invariant every depth in @path(left).size..height {
       @path(first)[depth] != @path(second)[depth]
     }
+
+    invariant 0 <= floor <= @height(left) and @path(first)[..floor] == @path(second)[..floor]
+    invariant cost.steps() + (if left != right { skew.most_steps(@height(left), floor) } else { 0 })
+      <= 9 * skew.binary_digits(@size() - 1)
 
     // Paths that have parted never meet again, so a jump can't pass over a shared node.
     spec landing = @nodes[left].jump_height
@@ -163,6 +192,7 @@ pub fn Tree.common_ancestor(self, first: Node, second: Node) -> Node {
       path_to_member(@nodes, second, depth)
     }
 
+    spec floor = if @nodes[left].jump == @nodes[right].jump { max(floor, landing) } else { floor }
     (left, right) = if @nodes[left].jump != @nodes[right].jump {
       (@nodes[left].jump, @nodes[right].jump)
     } else {
@@ -280,6 +310,7 @@ pub spec fn Tree.path(self, node: Int) -> [Int] { path_in(@nodes, node) }
 
 spec fn path_in(nodes: [Links], node: Int) -> [Int] {
   decreases node
+  claim result.size <= max(node, 0)
   claim every member in result { 0 < member <= node and member < nodes.size }
 
   if 0 < node < nodes.size and nodes[node].parent < node {
