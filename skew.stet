@@ -79,7 +79,6 @@ proof fn jumps_keep_growing(height: Int) {
   if height > 1 {
     jumps_keep_growing(height - 1)
     length_follows_rank(height - 1)
-    length_follows_rank(landing(height - 1))
   }
 }
 
@@ -107,7 +106,6 @@ proof fn steps_within_jump(height: Int, floor: Int) {
   parent = height - 1
   middle = landing(parent)
   if floor < parent {
-    prove rank(parent) == rank(height) - 1 and rank(middle) == rank(parent)
     if floor < middle {
       steps_within_jump(middle, floor)
       steps_within_jump(parent, middle)

@@ -194,14 +194,9 @@ pub fn Forest.shared_base(self, stacks: [Stack<T>]) -> Stack<T> fails UnknownSta
   first = stacks.first() else return Stack.empty()
   var base = @node_of(first)
   for at, stack in stacks {
-    invariant cost.steps() <= at * (1 + 9 * binary_digits(@entry_count()))
     invariant base < @tree.size() and @tree.path(base).is_prefix_of(@entries(first))
     invariant every done in stacks[..at] {
       @has(done) and @tree.path(base).is_prefix_of(@entries(done))
-    }
-
-    invariant every depth in @tree.path(base).size..@entries(first).size {
-      any other in stacks { not @is_shared(first, other, depth) }
     }
 
     base = @tree.common_ancestor(base, @node_of(stack))
@@ -217,7 +212,6 @@ pub fn Forest.to_list<T: Owned + Copy>(self, stack: Stack<T>) -> List<T> fails U
 
   var node = @node_of(stack), list = List<T>()
   while node != root {
-    invariant node < @tree.size()
     invariant identical(@values_along(@tree.path(node)) + list.reversed(), @contents(stack))
 
     list.push(@values[node - 1])

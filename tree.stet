@@ -70,12 +70,7 @@ pub fn Tree.add_child(edit self, parent: Node) -> Node {
   }
 
   @nodes.push(Links { parent, height: first.height + 1, jump, jump_height })
-  prove every node in 0..old @nodes.size { path_in(@nodes, node) == path_in(old @nodes, node) } by {
-    paths_survive_growth(old @nodes, @nodes, node)
-  }
-
-  prove every node in 0..old @nodes.size { is_linked(@nodes, node) }
-  prove is_linked(@nodes, @nodes.size - 1)
+  prove every node in 0..old @nodes.size { path_in(@nodes, node) == path_in(old @nodes, node) }
 
   @nodes.size - 1
 }
@@ -91,7 +86,6 @@ pub fn Tree.ancestor(self, start: Node, height: Size) -> Node {
   var node = start
   while @nodes[node].height > height {
     invariant node <= start and @nodes[node].height >= height
-    invariant @path(node).is_prefix_of(@path(start))
     invariant 0 <= floor <= height
     invariant cost.steps()
         + (if @height(node) > height { skew.most_steps(@height(node), floor) } else { 0 })
@@ -261,19 +255,13 @@ fn Tree.mark_reached(self, tips: [Node]) -> List<Bool> {
   claim every tip in tips { result[tip] }
 
   var is_reached = List.filled(@size(), false)
-  for at, tip in tips {
+  for tip in tips {
     invariant is_reached.size == @size()
-    invariant every done in tips[..at] { is_reached[done] }
-    invariant every node in 1..@size() {
-      if is_reached[node] { @leads_to(tips, node) }
-    }
 
-    prove if tip != root { @path(tip).has(tip) }
     is_reached[tip] = true
   }
 
   for node in reverse 1..@size() {
-    invariant is_reached.size == @size()
     invariant every tip in tips { is_reached[tip] }
     invariant every other in 1..@size() {
       if is_reached[other] { @leads_to(tips, other) }

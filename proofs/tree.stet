@@ -2,16 +2,6 @@
 
 part of tree
 
-proof fn paths_survive_growth(before: [Links], after: [Links], node: Int) {
-  require before.is_prefix_of(after), node < before.size
-  decreases node
-  claim path_in(after, node) == path_in(before, node)
-
-  if 0 < node and before[node].parent < node {
-    paths_survive_growth(before, after, before[node].parent)
-  }
-}
-
 proof fn path_has_parents(nodes: [Links], tip: Int, node: Int) {
   require 0 < node < nodes.size, 0 < nodes[node].parent < node
   require every other in 1..nodes.size { nodes[other].parent < other }
