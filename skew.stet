@@ -43,6 +43,14 @@ pub proof fn walks_are_logarithmic(height: Int) {
   if below > 0 { steps_along_growing_jumps(below, height) }
 }
 
+// A walk that finds its jump too long, and goes to the parent instead, has less left to do.
+pub proof fn parent_is_progress(height: Int, floor: Int) {
+  require floor >= 0
+  claim if max(floor, landing(height)) < height - 1 {
+    most_steps(height - 1, max(floor, landing(height))) < most_steps(height, floor)
+  }
+}
+
 // A jump of rank r has the length 2^r - 1.
 spec fn rank(height: Int) -> Int { binary_digits(height - landing(height)) }
 

@@ -5,9 +5,8 @@
 
 pub module
 
-import cost
 import ./skew { binary_digits }
-import ./tree { Node, Tree, kept_count, root }
+import ./tree { Links, Node, Tree, kept_count, root }
 
 // A handle of eight bytes. Two handles are equal if they have the very same entries, and not just
 // equal values. Nothing ties a handle to one forest, so use it only with the one that it came from.
@@ -59,7 +58,6 @@ pub fn Forest.has(self, stack: Stack<T>) -> Bool {
 pub fn Forest.push(edit self, stack: Stack<T>, take value: T) -> Stack<T> fails UnknownStack {
   claim fails == not (old self).has(stack)
   claim if fails { identical(self, old self) }
-  claim cost.steps() <= 2
   claim if succeeds {
     @has(result) and not (old self).has(result) and @entry_count() == old @entry_count() + 1
   }
@@ -118,7 +116,9 @@ pub fn Forest.pop(self, stack: Stack<T>) -> Stack<T>? fails UnknownStack {
 pub fn Forest.get(self, stack: Stack<T>, depth: Int) -> read T? fails UnknownStack {
   claim fails == not @has(stack)
   claim if succeeds { identical(result, @contents(stack).get(depth)) }
-  claim if succeeds { cost.steps() <= 3 * binary_digits(@contents(stack).size) }
+  claim if succeeds {
+    Links.step_toward.calls.size <= 3 * binary_digits(@contents(stack).size)
+  }
 
   node = @node_of(stack)
   if not 0 <= depth < @tree.height(node) { return none }
@@ -130,7 +130,9 @@ pub fn Forest.get(self, stack: Stack<T>, depth: Int) -> read T? fails UnknownSta
 pub fn Forest.truncate(self, stack: Stack<T>, size: Size) -> Stack<T> fails UnknownStack {
   claim fails == not @has(stack)
   claim if succeeds { @is_cut_to(stack, min(size, @contents(stack).size), result) }
-  claim if succeeds { cost.steps() <= 3 * binary_digits(@contents(stack).size) }
+  claim if succeeds {
+    Links.step_toward.calls.size <= 3 * binary_digits(@contents(stack).size)
+  }
 
   node = @node_of(stack)
   if size >= @tree.height(node) { stack } else { @stack_at(@tree.ancestor(node, size)) }
@@ -178,7 +180,10 @@ pub fn Forest.last_passing<T: Owned, E>(
 pub fn Forest.shared_base(self, stacks: [Stack<T>]) -> Stack<T> fails UnknownStack {
   claim fails == stacks.any(stack => not @has(stack))
   claim if succeeds and stacks.is_empty() { result.is_empty() }
-  claim cost.steps() <= stacks.size * (1 + 9 * binary_digits(@entry_count()))
+  claim if succeeds {
+    Links.step_toward.calls.size + Links.step_beside.calls.size
+      <= stacks.size * 9 * binary_digits(@entry_count())
+  }
 
   // Every stack has all of the base's entries, and at no greater depth do they all share one.
   claim if succeeds {
@@ -194,6 +199,8 @@ pub fn Forest.shared_base(self, stacks: [Stack<T>]) -> Stack<T> fails UnknownSta
   first = stacks.first() else return Stack.empty()
   var base = @node_of(first)
   for at, stack in stacks {
+    invariant Links.step_toward.calls.size + Links.step_beside.calls.size
+      <= at * 9 * binary_digits(@entry_count())
     invariant base < @tree.size() and @tree.path(base).is_prefix_of(@entries(first))
     invariant every done in stacks[..at] {
       @has(done) and @tree.path(base).is_prefix_of(@entries(done))

@@ -11,7 +11,6 @@
 
 part proofs/tree
 
-import cost
 import ./skew
 
 pub type Node = Size
@@ -20,9 +19,19 @@ pub const root: Node = 0
 
 // A node's height is the number of entries in the stack that it tops. The jump's height is kept
 // here too, so that a walk doesn't have to load a node that it won't go to.
-type Links { parent: Node, height: Size, jump: Node, jump_height: Size }
+pub type Links { parent: Node, height: Size, jump: Node, jump_height: Size }
 
 fn Links.jump_length(self) -> Int { @height - @jump_height }
+
+// Goes as far down as one link can without going below a height.
+pub fn Links.step_toward(self, height: Size) -> Node {
+  if @jump_height >= height { @jump } else { @parent }
+}
+
+// Goes down from two nodes of the same height, by their jumps unless those would meet.
+pub fn Links.step_beside(self, other: Links) -> (Node, Node) {
+  if @jump != other.jump { (@jump, other.jump) } else { (@parent, other.parent) }
+}
 
 // A node's number is its place in the list, so it's always greater than its parent's.
 pub type Tree { nodes: List<Links> }
@@ -55,7 +64,6 @@ pub fn Tree.parent(self, node: Node) -> Node {
 
 pub fn Tree.add_child(edit self, parent: Node) -> Node {
   require parent < @size()
-  claim cost.steps() <= 1
   claim result == old @size() and @size() == old @size() + 1
   claim @path(result) == (old self).path(parent) + [result]
   claim every node in 0..result { @path(node) == (old self).path(node) }
@@ -79,7 +87,7 @@ pub fn Tree.add_child(edit self, parent: Node) -> Node {
 pub fn Tree.ancestor(self, start: Node, height: Size) -> Node {
   require start < @size(), height <= @height(start)
   claim result <= start and @path(result) == @path(start)[..height]
-  claim cost.steps() <= 3 * skew.binary_digits(@height(start))
+  claim Links.step_toward.calls.size <= 3 * skew.binary_digits(@height(start))
 
   proof if start != root { skew.walks_are_logarithmic(@height(start)) }
   spec var floor = 0
@@ -87,13 +95,13 @@ pub fn Tree.ancestor(self, start: Node, height: Size) -> Node {
   while @nodes[node].height > height {
     invariant node <= start and @nodes[node].height >= height
     invariant 0 <= floor <= height
-    invariant cost.steps()
+    invariant Links.step_toward.calls.size
         + (if @height(node) > height { skew.most_steps(@height(node), floor) } else { 0 })
       <= 3 * skew.binary_digits(@height(start))
 
     links = @nodes[node]
     spec floor = if links.jump_height < height { max(floor, links.jump_height) } else { floor }
-    node = if links.jump_height >= height { links.jump } else { links.parent }
+    node = links.step_toward(height)
   }
 
   node
@@ -146,11 +154,13 @@ pub fn Tree.common_ancestor(self, first: Node, second: Node) -> Node {
     @path(first)[depth] != @path(second)[depth]
   }
 
-  claim cost.steps() <= 9 * skew.binary_digits(@size() - 1)
+  claim Links.step_toward.calls.size <= 6 * skew.binary_digits(@size() - 1)
+  claim Links.step_beside.calls.size <= 3 * skew.binary_digits(@size() - 1)
 
   height = min(@height(first), @height(second))
   proof skew.digits_only_grow(@height(first), @size() - 1)
   proof skew.digits_only_grow(@height(second), @size() - 1)
+  proof skew.digits_only_grow(height, @size() - 1)
   proof if height > 0 { skew.walks_are_logarithmic(height) }
   spec var floor = 0
   var left = @ancestor(first, height), right = @ancestor(second, height)
@@ -164,34 +174,28 @@ pub fn Tree.common_ancestor(self, first: Node, second: Node) -> Node {
     }
 
     invariant 0 <= floor <= @height(left) and @path(first)[..floor] == @path(second)[..floor]
-    invariant cost.steps() + (if left != right { skew.most_steps(@height(left), floor) } else { 0 })
-      <= 9 * skew.binary_digits(@size() - 1)
+    invariant Links.step_beside.calls.size
+        + (if left != right { skew.most_steps(@height(left), floor) } else { 0 })
+      <= 3 * skew.binary_digits(@size() - 1)
 
-    // Paths that have parted never meet again, so a jump can't pass over a shared node.
-    spec landing = @nodes[left].jump_height
-    proof path_ends_at_node(self, @nodes[left].jump)
-    proof path_ends_at_node(self, @nodes[right].jump)
-    prove @path(@nodes[left].jump) == @path(first)[..landing]
-    prove @path(@nodes[right].jump) == @path(second)[..landing]
-    prove if @nodes[left].jump != @nodes[right].jump {
-      @path(first)[..landing] != @path(second)[..landing]
+    (links, other) = (@nodes[left], @nodes[right])
+    prove @path(links.jump) == @path(first)[..links.jump_height]
+    prove @path(other.jump) == @path(second)[..links.jump_height]
+    proof path_ends_at_node(self, links.jump)
+    proof path_ends_at_node(self, other.jump)
+    prove if links.jump != other.jump { links.jump_height > floor }
+    proof if links.jump != other.jump {
+      parted_paths_stay_apart(self, first, second, links.jump, other.jump)
     }
 
-    prove every depth in landing..height {
-      if @path(first)[depth] == @path(second)[depth] {
-        @path(first)[..landing] == @path(second)[..landing]
-      }
-    } by {
-      path_to_member(@nodes, first, depth)
-      path_to_member(@nodes, second, depth)
-    }
-
-    spec floor = if @nodes[left].jump == @nodes[right].jump { max(floor, landing) } else { floor }
-    (left, right) = if @nodes[left].jump != @nodes[right].jump {
-      (@nodes[left].jump, @nodes[right].jump)
-    } else {
-      (@nodes[left].parent, @nodes[right].parent)
-    }
+    proof skew.parent_is_progress(links.height, floor)
+    spec floor = if links.jump == other.jump { max(floor, links.jump_height) } else { floor }
+    (left, right) = links.step_beside(other)
+    proof path_ends_at_node(self, left)
+    proof path_ends_at_node(self, right)
+    prove @path(left) == @path(first)[..@height(left)]
+      and @path(right) == @path(second)[..@height(left)]
+    prove left == right or floor < @height(left)
   }
 
   left

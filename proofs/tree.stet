@@ -58,3 +58,19 @@ proof fn path_ends_at_node(tree: Tree, node: Int) {
   require 0 <= node < tree.size()
   claim (tree.path(node).last() else root) == node
 }
+
+// If the paths to `first` and `second` have different nodes at one height, they do at all above it.
+proof fn parted_paths_stay_apart(tree: Tree, first: Int, second: Int, left: Int, right: Int) {
+  require 0 <= left < tree.size(), 0 <= right < tree.size(), left != right
+  require tree.path(left).size == tree.path(right).size
+  require tree.path(left).is_prefix_of(tree.path(first))
+  require tree.path(right).is_prefix_of(tree.path(second))
+  claim every depth in tree.path(left).size..min(tree.path(first).size, tree.path(second).size) {
+    tree.path(first)[depth] != tree.path(second)[depth]
+  } by {
+    path_ends_at_node(tree, left)
+    path_ends_at_node(tree, right)
+    path_to_member(tree.nodes, first, depth)
+    path_to_member(tree.nodes, second, depth)
+  }
+}
