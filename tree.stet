@@ -93,7 +93,6 @@ pub fn Tree.ancestor(self, start: Node, height: Size) -> Node {
   spec var floor = 0
   var node = start
   while @nodes[node].height > height {
-    invariant node <= start and @nodes[node].height >= height
     invariant 0 <= floor <= height
     invariant Links.step_toward.calls.size
         + (if @height(node) > height { skew.most_steps(@height(node), floor) } else { 0 })
@@ -219,14 +218,11 @@ pub fn Tree.prune(edit self, tips: [Node]) -> List<Node> {
   // has its new number in time.
   var pruned = Tree.new(), new_numbers = List.filled(@size(), root)
   for node in 1..@size() {
-    invariant new_numbers.size == @size() and new_numbers[root] == root
     invariant every other in 1..@size() {
       (new_numbers[other] != root) == (other < node and is_reached[other])
     }
 
-    invariant every number in new_numbers { number < pruned.size() }
     invariant pruned.size() == 1 + kept_count(new_numbers[..node])
-    invariant is_in_order(new_numbers) and is_one_to_one(new_numbers)
     invariant every other in 1..node {
       if is_reached[other] {
         pruned.nodes[new_numbers[other]].parent == new_numbers[@nodes[other].parent]
@@ -271,6 +267,7 @@ fn Tree.mark_reached(self, tips: [Node]) -> List<Bool> {
       if is_reached[other] { @leads_to(tips, other) }
     }
 
+    // A parent comes before its children, so a mark is passed down before the loop gets there.
     invariant every done in node..@size() {
       if is_reached[done] { is_reached[@nodes[done].parent] }
     }

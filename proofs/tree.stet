@@ -69,7 +69,6 @@ proof fn parted_paths_stay_apart(tree: Tree, first: Int, second: Int, left: Int,
     tree.path(first)[depth] != tree.path(second)[depth]
   } by {
     path_ends_at_node(tree, left)
-    path_ends_at_node(tree, right)
     path_to_member(tree.nodes, first, depth)
     path_to_member(tree.nodes, second, depth)
   }
