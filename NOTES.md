@@ -17,3 +17,12 @@
 5. A handle from before a sweep never reads some other stack's values.
 6. A push takes constant time, and a read, a truncation or a search takes logarithmic time, however
    the stacks branch.
+
+## Other rules
+- The shared base of no stacks is the empty stack.
+- A sweep may name a handle twice, and then returns the same replacement twice.
+- A sweep ends the older handles even if it drops no entry.
+- With a test that isn't monotone, an entry that a search returns still passes it.
+- A negative size for `truncate` is a caller's bug, and panics. A negative depth for `get` finds none.
+- A copy of a forest accepts the handles that the original had at that time. Later handles belong
+  only to the one that returned them.
