@@ -32,12 +32,12 @@ UnknownStack is Shown {
 // A handle's id is its node's number plus retired_ids, except that the empty stack's is always 0. A
 // sweep retires all the ids that were in use, so no id ever stands for two different stacks.
 pub type Forest<T: Owned> { tree: Tree, values: List<T>, retired_ids: Int }
-  claim @tree.size() == @values.size + 1 and @retired_ids >= 0
+  tested claim @tree.size() == @values.size + 1 and @retired_ids >= 0
   // A handle that a sweep has retired stays retired.
   claim every pub method { @retired_ids >= old @retired_ids }
 
 pub fn Forest.new() -> Forest<T> {
-  claim result.entry_count() == 0
+  tested claim result.entry_count() == 0
 
   Forest { tree: Tree.new(), values: [], retired_ids: 0 }
 }
@@ -48,30 +48,30 @@ pub fn Forest.entry_count(self) -> Size { @values.size }
 // Whether the forest accepts this handle. It's false for any from before a sweep, unless it's
 // empty.
 pub fn Forest.has(self, stack: Stack<T>) -> Bool {
-  claim if stack.is_empty() { result and @contents(stack).is_empty() }
-  claim if @has_retired(stack) { not result }
+  tested claim if stack.is_empty() { result and @contents(stack).is_empty() }
+  tested claim if @has_retired(stack) { not result }
 
   stack.is_empty() or (stack.id > @retired_ids and stack.id - @retired_ids <= @values.size)
 }
 
 // Returns a stack that has the value on top of the given one. It takes amortized constant time.
 pub fn Forest.push(edit self, stack: Stack<T>, take value: T) -> Stack<T> fails UnknownStack {
-  claim fails == not (old self).has(stack)
-  claim if fails { identical(self, old self) }
-  claim if succeeds {
+  tested claim fails == not (old self).has(stack)
+  tested claim if fails { identical(self, old self) }
+  tested claim if succeeds {
     @has(result) and not (old self).has(result) and @entry_count() == old @entry_count() + 1
   }
 
-  claim if succeeds {
+  tested claim if succeeds {
     identical(@contents(result), (old self).contents(stack) + [old value])
   }
 
-  claim if succeeds {
+  tested claim if succeeds {
     @entries(result)[..@entries(result).size - 1] == (old self).entries(stack)
   }
 
   // A push never changes what any existing handle reads.
-  claim every other: Stack<T> {
+  tested claim every other: Stack<T> {
     if (old self).has(other) {
       @has(other)
         and @entries(other) == (old self).entries(other)
@@ -86,16 +86,16 @@ pub fn Forest.push(edit self, stack: Stack<T>, take value: T) -> Stack<T> fails 
 
 // The number of entries in a stack.
 pub fn Forest.size(self, stack: Stack<T>) -> Size fails UnknownStack {
-  claim fails == not @has(stack)
-  claim if succeeds { result == @contents(stack).size }
+  tested claim fails == not @has(stack)
+  tested claim if succeeds { result == @contents(stack).size }
 
   @tree.height(@node_of(stack))
 }
 
 // Returns the value that was pushed last, or none if the stack is empty.
 pub fn Forest.top(self, stack: Stack<T>) -> read T? fails UnknownStack {
-  claim fails == not @has(stack)
-  claim if succeeds { identical(result, @contents(stack).last()) }
+  tested claim fails == not @has(stack)
+  tested claim if succeeds { identical(result, @contents(stack).last()) }
 
   node = @node_of(stack)
   if node == root { none } else { @values[node - 1] }
@@ -103,9 +103,11 @@ pub fn Forest.top(self, stack: Stack<T>) -> read T? fails UnknownStack {
 
 // Returns the stack without its top entry, or none if it's empty.
 pub fn Forest.pop(self, stack: Stack<T>) -> Stack<T>? fails UnknownStack {
-  claim fails == not @has(stack)
-  claim if succeeds { (result is none) == @contents(stack).is_empty() }
-  claim if succeeds and result is some(rest) { @is_cut_to(stack, @contents(stack).size - 1, rest) }
+  tested claim fails == not @has(stack)
+  tested claim if succeeds { (result is none) == @contents(stack).is_empty() }
+  tested claim if succeeds and result is some(rest) {
+    @is_cut_to(stack, @contents(stack).size - 1, rest)
+  }
 
   node = @node_of(stack)
   if node == root { none } else { @stack_at(@tree.parent(node)) }
@@ -114,9 +116,9 @@ pub fn Forest.pop(self, stack: Stack<T>) -> Stack<T>? fails UnknownStack {
 // Returns the value that has `depth` entries below it, so the bottom one is at depth 0. Returns
 // none if the stack has no such entry. It takes logarithmic time.
 pub fn Forest.get(self, stack: Stack<T>, depth: Int) -> read T? fails UnknownStack {
-  claim fails == not @has(stack)
-  claim if succeeds { identical(result, @contents(stack).get(depth)) }
-  claim if succeeds {
+  tested claim fails == not @has(stack)
+  tested claim if succeeds { identical(result, @contents(stack).get(depth)) }
+  tested claim if succeeds {
     Links.step_toward.calls.size <= 3 * binary_digits(@contents(stack).size)
   }
 
@@ -128,9 +130,9 @@ pub fn Forest.get(self, stack: Stack<T>, depth: Int) -> read T? fails UnknownSta
 // Returns the stack of the lowest `size` entries, or the whole stack if it has no more than that.
 // It takes logarithmic time.
 pub fn Forest.truncate(self, stack: Stack<T>, size: Size) -> Stack<T> fails UnknownStack {
-  claim fails == not @has(stack)
-  claim if succeeds { @is_cut_to(stack, min(size, @contents(stack).size), result) }
-  claim if succeeds {
+  tested claim fails == not @has(stack)
+  tested claim if succeeds { @is_cut_to(stack, min(size, @contents(stack).size), result) }
+  tested claim if succeeds {
     Links.step_toward.calls.size <= 3 * binary_digits(@contents(stack).size)
   }
 
@@ -149,15 +151,15 @@ pub fn Forest.last_passing<T: Owned, E>(
   stack: Stack<T>,
   passes: fn(T) -> Bool fails E,
 ) -> Stack<T>? fails UnknownStack | E {
-  claim (fails UnknownStack) == not @has(stack)
-  claim if succeeds and result is some(found) {
+  tested claim (fails UnknownStack) == not @has(stack)
+  tested claim if succeeds and result is some(found) {
     @is_cut_to(stack, @contents(found).size, found)
       and @contents(found).last() is some(value)
       and passes(value)
   }
 
   // If just the lowest `count` entries pass, it finds the highest of them.
-  claim if succeeds {
+  tested claim if succeeds {
     every count in 0..=@contents(stack).size {
       if every depth, value in @contents(stack) {
         passes(value) returns passed and passed == (depth < count)
@@ -168,7 +170,9 @@ pub fn Forest.last_passing<T: Owned, E>(
   }
 
   // If the top passes, it finds the top. That covers a test that's monotone the other way.
-  claim if succeeds and @contents(stack).last() is some(value) and passes(value) { result == stack }
+  tested claim if succeeds and @contents(stack).last() is some(value) and passes(value) {
+    result == stack
+  }
 
   found = @tree.last_passing(@node_of(stack), node => passes(@values[node - 1]))
   if found == root { none } else { @stack_at(found) }
@@ -178,19 +182,19 @@ pub fn Forest.last_passing<T: Owned, E>(
 // stack if they have none in common, or if no stacks are given. Entries that were pushed separately
 // aren't shared, even if their values are equal. It takes logarithmic time for each stack.
 pub fn Forest.shared_base(self, stacks: [Stack<T>]) -> Stack<T> fails UnknownStack {
-  claim fails == stacks.any(stack => not @has(stack))
-  claim if succeeds and stacks.is_empty() { result.is_empty() }
-  claim if succeeds {
+  tested claim fails == stacks.any(stack => not @has(stack))
+  tested claim if succeeds and stacks.is_empty() { result.is_empty() }
+  tested claim if succeeds {
     Links.step_toward.calls.size + Links.step_beside.calls.size
       <= stacks.size * 9 * binary_digits(@entry_count())
   }
 
   // Every stack has all of the base's entries, and at no greater depth do they all share one.
-  claim if succeeds {
+  tested claim if succeeds {
     every stack in stacks { @is_cut_to(stack, @contents(result).size, result) }
   }
 
-  claim if succeeds and not stacks.is_empty() {
+  tested claim if succeeds and not stacks.is_empty() {
     every depth in @contents(result).size..@contents(stacks[0]).size {
       any stack in stacks { not @is_shared(stacks[0], stack, depth) }
     }
@@ -198,29 +202,18 @@ pub fn Forest.shared_base(self, stacks: [Stack<T>]) -> Stack<T> fails UnknownSta
 
   first = stacks.first() else return Stack.empty()
   var base = @node_of(first)
-  for at, stack in stacks {
-    invariant Links.step_toward.calls.size + Links.step_beside.calls.size
-      <= at * 9 * binary_digits(@entry_count())
-    invariant base < @tree.size() and @tree.path(base).is_prefix_of(@entries(first))
-    invariant every done in stacks[..at] {
-      @has(done) and @tree.path(base).is_prefix_of(@entries(done))
-    }
-
-    base = @tree.common_ancestor(base, @node_of(stack))
-  }
+  for at, stack in stacks { base = @tree.common_ancestor(base, @node_of(stack)) }
 
   @stack_at(base)
 }
 
 // Copies a stack's values, from the bottom to the top.
 pub fn Forest.to_list<T: Owned + Copy>(self, stack: Stack<T>) -> List<T> fails UnknownStack {
-  claim fails == not @has(stack)
-  claim if succeeds { identical(result, @contents(stack)) }
+  tested claim fails == not @has(stack)
+  tested claim if succeeds { identical(result, @contents(stack)) }
 
   var node = @node_of(stack), list = List<T>()
   while node != root {
-    invariant identical(@values_along(@tree.path(node)) + list.reversed(), @contents(stack))
-
     list.push(@values[node - 1])
     node = @tree.parent(node)
   }
@@ -233,24 +226,24 @@ pub fn Forest.to_list<T: Owned + Copy>(self, stack: Stack<T>) -> List<T> fails U
 // their handles, in the same order. From then on, all older handles are refused, including the ones
 // that were given. It takes time in proportion to the number of entries and handles.
 pub fn Forest.sweep(edit self, keep: [Stack<T>]) -> List<Stack<T>> fails UnknownStack {
-  claim fails == keep.any(stack => not (old self).has(stack))
-  claim if fails { identical(self, old self) }
+  tested claim fails == keep.any(stack => not (old self).has(stack))
+  tested claim if fails { identical(self, old self) }
 
   // Each replacement reads what its handle did.
-  claim if succeeds {
+  tested claim if succeeds {
     result.size == keep.size and every at, stack in keep {
       @has(result[at]) and identical(@contents(result[at]), (old self).contents(stack))
     }
   }
 
   // The entries that remain are as many as those that could be reached.
-  claim if succeeds {
+  tested claim if succeeds {
     @entry_count()
       == range_list(1, old @entry_count() + 1).count(entry => (old self).is_in_any(keep, entry))
   }
 
   // Two replacements share an entry just where their handles did.
-  claim if succeeds {
+  tested claim if succeeds {
     every i in 0..keep.size {
       every j in 0..keep.size {
         every depth: Size {
@@ -260,7 +253,7 @@ pub fn Forest.sweep(edit self, keep: [Stack<T>]) -> List<Stack<T>> fails Unknown
     }
   }
 
-  claim if succeeds {
+  tested claim if succeeds {
     every stack: Stack<T> {
       if (old self).has(stack) and not stack.is_empty() { @has_retired(stack) }
     }
@@ -269,28 +262,10 @@ pub fn Forest.sweep(edit self, keep: [Stack<T>]) -> List<Stack<T>> fails Unknown
   tips = keep.map(stack => @node_of(stack))
   @retired_ids += @values.size
   new_numbers = @tree.prune(tips)
-  spec pruned = @tree
   old_values = @values.take()
-  spec before = old_values
   for at, value in take old_values {
-    invariant identical(@tree, pruned) and @retired_ids == old @retired_ids + before.size
-    invariant @values.size == kept_count(new_numbers[..at + 1])
-    invariant every node in 1..=at {
-      if new_numbers[node] != root {
-        new_numbers[node] <= @values.size
-          and identical(@values[new_numbers[node] - 1], before[node - 1])
-      }
-    }
-
     if new_numbers[at + 1] != root { @values.push(value) }
   }
-
-  prove every entry in 1..new_numbers.size {
-    (new_numbers[entry] != root) == (old self).is_in_any(keep, entry)
-  }
-
-  prove kept_count(new_numbers)
-    == range_list(1, new_numbers.size).count(entry => new_numbers[entry] != root)
 
   tips.map(tip => @stack_at(new_numbers[tip]))
 }

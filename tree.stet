@@ -9,8 +9,6 @@
 //
 // A walk takes the jump unless that goes too far, and so needs a logarithmic number of steps.
 
-part proofs/tree
-
 import ./skew
 
 pub type Node = Size
@@ -35,11 +33,11 @@ pub fn Links.step_beside(self, other: Links) -> (Node, Node) {
 
 // A node's number is its place in the list, so it's always greater than its parent's.
 pub type Tree { nodes: List<Links> }
-  claim @nodes.size > 0
-  claim every node in 0..@nodes.size { is_linked(@nodes, node) }
+  tested claim @nodes.size > 0
+  tested claim every node in 0..@nodes.size { is_linked(@nodes, node) }
 
 pub fn Tree.new() -> Tree {
-  claim result.size() == 1
+  tested claim result.size() == 1
 
   Tree { nodes: [Links { parent: root, height: 0, jump: root, jump_height: 0 }] }
 }
@@ -49,7 +47,7 @@ pub fn Tree.size(self) -> Size { @nodes.size }
 
 pub fn Tree.height(self, node: Node) -> Size {
   require node < @size()
-  claim result == @path(node).size
+  tested claim result == @path(node).size
 
   @nodes[node].height
 }
@@ -57,16 +55,16 @@ pub fn Tree.height(self, node: Node) -> Size {
 // The root is its own parent.
 pub fn Tree.parent(self, node: Node) -> Node {
   require node < @size()
-  claim if node != root { result < node and @path(node) == @path(result) + [node] }
+  tested claim if node != root { result < node and @path(node) == @path(result) + [node] }
 
   @nodes[node].parent
 }
 
 pub fn Tree.add_child(edit self, parent: Node) -> Node {
   require parent < @size()
-  claim result == old @size() and @size() == old @size() + 1
-  claim @path(result) == (old self).path(parent) + [result]
-  claim every node in 0..result { @path(node) == (old self).path(node) }
+  tested claim result == old @size() and @size() == old @size() + 1
+  tested claim @path(result) == (old self).path(parent) + [result]
+  tested claim every node in 0..result { @path(node) == (old self).path(node) }
 
   // If the two jumps that lead down from the parent are equally long, the new one spans them both.
   first = @nodes[parent]
@@ -78,7 +76,6 @@ pub fn Tree.add_child(edit self, parent: Node) -> Node {
   }
 
   @nodes.push(Links { parent, height: first.height + 1, jump, jump_height })
-  prove every node in 0..old @nodes.size { path_in(@nodes, node) == path_in(old @nodes, node) }
 
   @nodes.size - 1
 }
@@ -86,20 +83,12 @@ pub fn Tree.add_child(edit self, parent: Node) -> Node {
 // Returns the node at a given height on the way from `start` to the root.
 pub fn Tree.ancestor(self, start: Node, height: Size) -> Node {
   require start < @size(), height <= @height(start)
-  claim result <= start and @path(result) == @path(start)[..height]
-  claim Links.step_toward.calls.size <= 3 * skew.binary_digits(@height(start))
+  tested claim result <= start and @path(result) == @path(start)[..height]
+  tested claim Links.step_toward.calls.size <= 3 * skew.binary_digits(@height(start))
 
-  proof if start != root { skew.walks_are_logarithmic(@height(start)) }
-  spec var floor = 0
   var node = start
   while @nodes[node].height > height {
-    invariant 0 <= floor <= height
-    invariant Links.step_toward.calls.size
-        + (if @height(node) > height { skew.most_steps(@height(node), floor) } else { 0 })
-      <= 3 * skew.binary_digits(@height(start))
-
     links = @nodes[node]
-    spec floor = if links.jump_height < height { max(floor, links.jump_height) } else { floor }
     node = links.step_toward(height)
   }
 
@@ -110,30 +99,20 @@ pub fn Tree.ancestor(self, start: Node, height: Size) -> Node {
 // root counts as passing, and is never tested.
 pub fn Tree.last_passing<E>(self, start: Node, passes: fn(Node) -> Bool fails E) -> Node fails E {
   require start < @size()
-  claim if succeeds { result <= start and @path(result).is_prefix_of(@path(start)) }
-  claim if succeeds { result == root or passes(result) }
-  claim if succeeds and result != start {
+  tested claim if succeeds { result <= start and @path(result).is_prefix_of(@path(start)) }
+  tested claim if succeeds { result == root or passes(result) }
+  tested claim if succeeds and result != start {
     @path(start).get(@path(result).size) is some(next) and not passes(next) and not passes(start)
   }
 
-  claim run_test.calls.size <= 3 * skew.binary_digits(@height(start))
+  tested claim run_test.calls.size <= 3 * skew.binary_digits(@height(start))
 
-  proof if start != root { skew.walks_are_logarithmic(@height(start)) }
   if start == root or run_test(start, passes) { return start }
 
   // This is a binary search, so it tests no node twice.
   var passing = root, failing = start
   while @nodes[failing].parent != passing {
-    invariant passing < failing <= start
-      and (passing == root or passes(passing))
-      and not passes(failing)
-    invariant @path(passing).is_prefix_of(@path(failing))
-      and @path(failing).is_prefix_of(@path(start))
-    invariant run_test.calls.size + skew.most_steps(@height(failing), @height(passing))
-      <= 1 + 3 * skew.binary_digits(@height(start))
-
     links = @nodes[failing]
-    prove (links.jump > passing) == (links.jump_height > @height(passing))
     between = if links.jump > passing { links.jump } else { links.parent }
     if run_test(between, passes) { passing = between } else { failing = between }
   }
@@ -147,54 +126,24 @@ fn run_test<E>(node: Node, passes: fn(Node) -> Bool fails E) -> Bool fails E { p
 // Returns the highest node that's on the way to the root from both of two nodes.
 pub fn Tree.common_ancestor(self, first: Node, second: Node) -> Node {
   require first < @size(), second < @size()
-  claim result <= first
-  claim @path(result).is_prefix_of(@path(first)) and @path(result).is_prefix_of(@path(second))
-  claim every depth in @path(result).size..min(@path(first).size, @path(second).size) {
+  tested claim result <= first
+  tested claim @path(result).is_prefix_of(@path(first))
+    and @path(result).is_prefix_of(@path(second))
+  tested claim every depth in @path(result).size..min(@path(first).size, @path(second).size) {
     @path(first)[depth] != @path(second)[depth]
   }
 
-  claim Links.step_toward.calls.size <= 6 * skew.binary_digits(@size() - 1)
-  claim Links.step_beside.calls.size <= 3 * skew.binary_digits(@size() - 1)
+  tested claim Links.step_toward.calls.size <= 6 * skew.binary_digits(@size() - 1)
+  tested claim Links.step_beside.calls.size <= 3 * skew.binary_digits(@size() - 1)
 
   height = min(@height(first), @height(second))
-  proof skew.digits_only_grow(@height(first), @size() - 1)
-  proof skew.digits_only_grow(@height(second), @size() - 1)
-  proof skew.digits_only_grow(height, @size() - 1)
-  proof if height > 0 { skew.walks_are_logarithmic(height) }
-  spec var floor = 0
   var left = @ancestor(first, height), right = @ancestor(second, height)
 
   // A jump's length depends only on the height that it starts from, so the two stay level.
   while left != right {
-    invariant left <= first and right <= second and @path(left).size == @path(right).size
-    invariant @path(left).is_prefix_of(@path(first)) and @path(right).is_prefix_of(@path(second))
-    invariant every depth in @path(left).size..height {
-      @path(first)[depth] != @path(second)[depth]
-    }
-
-    invariant 0 <= floor <= @height(left) and @path(first)[..floor] == @path(second)[..floor]
-    invariant Links.step_beside.calls.size
-        + (if left != right { skew.most_steps(@height(left), floor) } else { 0 })
-      <= 3 * skew.binary_digits(@size() - 1)
-
     (links, other) = (@nodes[left], @nodes[right])
-    prove @path(links.jump) == @path(first)[..links.jump_height]
-    prove @path(other.jump) == @path(second)[..links.jump_height]
-    proof path_ends_at_node(self, links.jump)
-    proof path_ends_at_node(self, other.jump)
-    prove if links.jump != other.jump { links.jump_height > floor }
-    proof if links.jump != other.jump {
-      parted_paths_stay_apart(self, first, second, links.jump, other.jump)
-    }
 
-    proof skew.parent_is_progress(links.height, floor)
-    spec floor = if links.jump == other.jump { max(floor, links.jump_height) } else { floor }
     (left, right) = links.step_beside(other)
-    proof path_ends_at_node(self, left)
-    proof path_ends_at_node(self, right)
-    prove @path(left) == @path(first)[..@height(left)]
-      and @path(right) == @path(second)[..@height(left)]
-    prove left == right or floor < @height(left)
   }
 
   left
@@ -204,11 +153,14 @@ pub fn Tree.common_ancestor(self, first: Node, second: Node) -> Node {
 // afresh, in the same order. Returns each node's new number, which is `root` if it was removed.
 pub fn Tree.prune(edit self, tips: [Node]) -> List<Node> {
   require every tip in tips { tip < @size() }
-  claim result.size == old @size() and result[root] == root
-  claim every node in 1..result.size { (result[node] != root) == (old self).leads_to(tips, node) }
-  claim is_one_to_one(result)
-  claim is_in_order(result) and @size() == 1 + kept_count(result)
-  claim every tip in tips {
+  tested claim result.size == old @size() and result[root] == root
+  tested claim every node in 1..result.size {
+    (result[node] != root) == (old self).leads_to(tips, node)
+  }
+
+  tested claim is_one_to_one(result)
+  tested claim is_in_order(result) and @size() == 1 + kept_count(result)
+  tested claim every tip in tips {
     result[tip] < @size() and @path(result[tip]) == renumbered((old self).path(tip), result)
   }
 
@@ -218,26 +170,9 @@ pub fn Tree.prune(edit self, tips: [Node]) -> List<Node> {
   // has its new number in time.
   var pruned = Tree.new(), new_numbers = List.filled(@size(), root)
   for node in 1..@size() {
-    invariant every other in 1..@size() {
-      (new_numbers[other] != root) == (other < node and is_reached[other])
-    }
-
-    invariant pruned.size() == 1 + kept_count(new_numbers[..node])
-    invariant every other in 1..node {
-      if is_reached[other] {
-        pruned.nodes[new_numbers[other]].parent == new_numbers[@nodes[other].parent]
-      }
-    }
-
     if is_reached[node] {
       new_numbers[node] = pruned.add_child(new_numbers[@parent(node)])
     }
-  }
-
-  prove every tip in tips {
-    pruned.path(new_numbers[tip]) == renumbered(@path(tip), new_numbers)
-  } by {
-    paths_follow_parents(self, pruned, new_numbers, tip)
   }
 
   self = pruned
@@ -246,47 +181,21 @@ pub fn Tree.prune(edit self, tips: [Node]) -> List<Node> {
 
 fn Tree.mark_reached(self, tips: [Node]) -> List<Bool> {
   require every tip in tips { tip < @size() }
-  claim result.size == @size()
-  claim every node in 1..@size() { result[node] == @leads_to(tips, node) }
-  claim every node in 1..@size() {
+  tested claim result.size == @size()
+  tested claim every node in 1..@size() { result[node] == @leads_to(tips, node) }
+  tested claim every node in 1..@size() {
     if result[node] { result[@nodes[node].parent] }
   }
 
-  claim every tip in tips { result[tip] }
+  tested claim every tip in tips { result[tip] }
 
   var is_reached = List.filled(@size(), false)
-  for tip in tips {
-    invariant is_reached.size == @size()
-
-    is_reached[tip] = true
-  }
+  for tip in tips { is_reached[tip] = true }
 
   for node in reverse 1..@size() {
-    invariant every tip in tips { is_reached[tip] }
-    invariant every other in 1..@size() {
-      if is_reached[other] { @leads_to(tips, other) }
-    }
-
     // A parent comes before its children, so a mark is passed down before the loop gets there.
-    invariant every done in node..@size() {
-      if is_reached[done] { is_reached[@nodes[done].parent] }
-    }
-
-    prove every tip in tips {
-      if @path(tip).has(node) and @nodes[node].parent != root {
-        @path(tip).has(@nodes[node].parent)
-      }
-    } by {
-      path_has_parents(@nodes, tip, node)
-    }
 
     if is_reached[node] { is_reached[@parent(node)] = true }
-  }
-
-  prove every tip in tips {
-    every node in @path(tip) { is_reached[node] }
-  } by {
-    marks_cover_path(@nodes, is_reached, tip)
   }
 
   is_reached

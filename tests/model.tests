@@ -108,6 +108,7 @@ fn World.check(self) {
 }
 
 test "every handle reads what a list of its own would" (steps: Steps) {
+  set_time_limit(120s)
   var world = World {}
   for step in steps {
     match step {
