@@ -5,8 +5,9 @@
 
 pub module
 
+import ./links { Node, root }
 import ./skew { binary_digits }
-import ./tree { Links, Node, Tree, kept_count, root }
+import ./tree { Tree }
 
 // A handle of eight bytes. Two handles are equal if they have the very same entries, and not just
 // equal values. Nothing ties a handle to one forest, so use it only with the one that it came from.
@@ -55,7 +56,8 @@ pub fn Forest.has(self, stack: Stack<T>) -> Bool {
 }
 
 // Returns a stack that has the value on top of the given one. It takes amortized constant time.
-pub fn Forest.push(edit self, stack: Stack<T>, take value: T) -> Stack<T> fails UnknownStack {
+pub inline fn Forest.push(edit self, stack: Stack<T>, take value: T) -> Stack<T>
+    fails UnknownStack {
   tested claim fails == not (old self).has(stack)
   tested claim if fails { identical(self, old self) }
   tested claim if succeeds {
@@ -119,7 +121,7 @@ pub fn Forest.get(self, stack: Stack<T>, depth: Int) -> read T? fails UnknownSta
   tested claim fails == not @has(stack)
   tested claim if succeeds { identical(result, @contents(stack).get(depth)) }
   tested claim if succeeds {
-    Links.step_toward.calls.size <= 3 * binary_digits(@contents(stack).size)
+    Tree.step.calls.size <= 3 * binary_digits(@contents(stack).size)
   }
 
   node = @node_of(stack)
@@ -133,7 +135,7 @@ pub fn Forest.truncate(self, stack: Stack<T>, size: Size) -> Stack<T> fails Unkn
   tested claim fails == not @has(stack)
   tested claim if succeeds { @is_cut_to(stack, min(size, @contents(stack).size), result) }
   tested claim if succeeds {
-    Links.step_toward.calls.size <= 3 * binary_digits(@contents(stack).size)
+    Tree.step.calls.size <= 3 * binary_digits(@contents(stack).size)
   }
 
   node = @node_of(stack)
@@ -185,8 +187,7 @@ pub fn Forest.shared_base(self, stacks: [Stack<T>]) -> Stack<T> fails UnknownSta
   tested claim fails == stacks.any(stack => not @has(stack))
   tested claim if succeeds and stacks.is_empty() { result.is_empty() }
   tested claim if succeeds {
-    Links.step_toward.calls.size + Links.step_beside.calls.size
-      <= stacks.size * 9 * binary_digits(@entry_count())
+    Tree.step.calls.size <= stacks.size * 9 * binary_digits(@entry_count())
   }
 
   // Every stack has all of the base's entries, and at no greater depth do they all share one.

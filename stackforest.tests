@@ -1,3 +1,5 @@
+import ./tests/compare { Twins }
+
 // Pushes each value in turn, and returns the stack that has them all.
 fn Forest.pushed<T: Owned + Copy>(edit self, base: Stack<T>, values: [T]) -> Stack<T> {
   var stack = base
@@ -154,4 +156,12 @@ test "values don't have to be copyable" {
   stack = forest.push(Stack.empty(), Ticket { number: 4 })
   expect forest.top(stack)?.number == 4
   expect forest.get(forest.sweep([stack])[0], 0)?.number == 4
+}
+
+// A real forest has no wide nodes until it has four billion entries.
+test "a forest that outgrows its narrow nodes gets the plain version's answers" (seed: Int) {
+  set_time_limit(120s)
+  forest = Forest<Int> { ..Forest<Int>.new(), tree: Tree.new(narrow_limit: each(1, 20)) }
+  var twins = Twins.new(seed, forest)
+  twins.run_mixture(step_count: 30, longest_run: 40)
 }

@@ -9,87 +9,99 @@
 //
 // A walk takes the jump unless that goes too far, and so needs a logarithmic number of steps.
 
+import ./links { LinkStore, Links, NarrowLimit, Node, Way, most_narrow_nodes, root, to_jump }
 import ./skew
 
-pub type Node = Size
+// A jump of rank r has the length 2^r - 1.
+type Rank = u8 where it <= 56
 
-pub const root: Node = 0
-
-// A node's height is the number of entries in the stack that it tops. The jump's height is kept
-// here too, so that a walk doesn't have to load a node that it won't go to.
-pub type Links { parent: Node, height: Size, jump: Node, jump_height: Size }
-
-fn Links.jump_length(self) -> Int { @height - @jump_height }
-
-// Goes as far down as one link can without going below a height.
-pub fn Links.step_toward(self, height: Size) -> Node {
-  if @jump_height >= height { @jump } else { @parent }
+// A node's number is its place in the store, so it's always greater than its parent's.
+pub type Tree {
+  links: LinkStore,
+  // The rank of the jump from each height. With these, a walk knows its whole way from the height
+  // that it starts at, so the processor can go on to later work while the links load.
+  ranks: List<Rank>,
 }
+  tested claim @links.size() > 0
+  tested claim every node in 0..@links.size() { is_linked(@links, node) }
+  tested claim every node in 0..@links.size() { @links.height(node) < @ranks.size }
+  tested claim every height, rank in @ranks { height - length_of(rank) == skew.landing(height) }
 
-// Goes down from two nodes of the same height, by their jumps unless those would meet.
-pub fn Links.step_beside(self, other: Links) -> (Node, Node) {
-  if @jump != other.jump { (@jump, other.jump) } else { (@parent, other.parent) }
-}
-
-// A node's number is its place in the list, so it's always greater than its parent's.
-pub type Tree { nodes: List<Links> }
-  tested claim @nodes.size > 0
-  tested claim every node in 0..@nodes.size { is_linked(@nodes, node) }
-
-pub fn Tree.new() -> Tree {
+pub fn Tree.new(narrow_limit: NarrowLimit = most_narrow_nodes) -> Tree {
   tested claim result.size() == 1
 
-  Tree { nodes: [Links { parent: root, height: 0, jump: root, jump_height: 0 }] }
+  var links = LinkStore.new(narrow_limit)
+  links.push(Links { parent: root, jump: root, height: 0 })
+  Tree { links, ranks: [0] }
 }
 
-// The number of nodes, including the root.
-pub fn Tree.size(self) -> Size { @nodes.size }
+fn length_of(rank: Rank) -> Size { (1 << Int(rank)) - 1 }
 
-pub fn Tree.height(self, node: Node) -> Size {
+// If the two jumps that lead down from the greatest height are equally long, the next height's jump
+// spans them both.
+fn next_rank(ranks: [Rank]) -> Rank {
+  last = ranks.size - 1
+  if ranks[last] == ranks[last - length_of(ranks[last])] { ranks[last] + 1 } else { 1 }
+}
+
+// Every walk moves by this, so that claims can count its steps.
+pub inline fn Tree.step(self, node: Node, way: Way) -> Node { @links.follow(node, way) }
+
+// The number of nodes, including the root.
+pub fn Tree.size(self) -> Size { @links.size() }
+
+pub inline fn Tree.height(self, node: Node) -> Size {
   require node < @size()
   tested claim result == @path(node).size
 
-  @nodes[node].height
+  @links.height(node)
 }
 
 // The root is its own parent.
-pub fn Tree.parent(self, node: Node) -> Node {
+pub inline fn Tree.parent(self, node: Node) -> Node {
   require node < @size()
   tested claim if node != root { result < node and @path(node) == @path(result) + [node] }
 
-  @nodes[node].parent
+  @links.parent(node)
 }
 
-pub fn Tree.add_child(edit self, parent: Node) -> Node {
+pub inline fn Tree.add_child(edit self, parent: Node) -> Node {
   require parent < @size()
   tested claim result == old @size() and @size() == old @size() + 1
   tested claim @path(result) == (old self).path(parent) + [result]
   tested claim every node in 0..result { @path(node) == (old self).path(node) }
 
-  // If the two jumps that lead down from the parent are equally long, the new one spans them both.
-  first = @nodes[parent]
-  second = @nodes[first.jump]
-  (jump, jump_height) = if first.jump_length() == second.jump_length() {
-    (second.jump, second.jump_height)
-  } else {
-    (parent, first.height)
-  }
+  node = @size()
+  height = @links.height(parent) + 1
+  if height == @ranks.size { @ranks.push(next_rank(@ranks)) }
 
-  @nodes.push(Links { parent, height: first.height + 1, jump, jump_height })
-
-  @nodes.size - 1
+  // A jump either goes to the parent, or spans the two jumps that lead down from there.
+  jump = if @ranks[height] == 1 { parent } else { @links.jump(@links.jump(parent)) }
+  @links.push(Links { parent, jump, height })
+  node
 }
 
 // Returns the node at a given height on the way from `start` to the root.
 pub fn Tree.ancestor(self, start: Node, height: Size) -> Node {
   require start < @size(), height <= @height(start)
   tested claim result <= start and @path(result) == @path(start)[..height]
-  tested claim Links.step_toward.calls.size <= 3 * skew.binary_digits(@height(start))
+  tested claim Tree.step.calls.size <= 3 * skew.binary_digits(@height(start))
 
-  var node = start
-  while @nodes[node].height > height {
-    links = @nodes[node]
-    node = links.step_toward(height)
+  // The jumps get longer, until one would reach the target or pass it.
+  var node = start, level = @links.height(start), length = length_of(@ranks[level])
+  while level - length > height {
+    node = @step(node, to_jump)
+    level -= length
+    length = length_of(@ranks[level])
+  }
+
+  // From there they get shorter, since a parent's jump is half as long as one that passes over it.
+  var distance = level - height
+  while distance > 0 {
+    fits = length <= distance
+    node = @step(node, Int(fits))
+    distance -= if fits { length } else { 1 }
+    length = if fits { length } else { length >> 1 }
   }
 
   node
@@ -111,9 +123,9 @@ pub fn Tree.last_passing<E>(self, start: Node, passes: fn(Node) -> Bool fails E)
 
   // This is a binary search, so it tests no node twice.
   var passing = root, failing = start
-  while @nodes[failing].parent != passing {
-    links = @nodes[failing]
-    between = if links.jump > passing { links.jump } else { links.parent }
+  while @links.parent(failing) != passing {
+    jump = @links.jump(failing)
+    between = if jump > passing { jump } else { @links.parent(failing) }
     if run_test(between, passes) { passing = between } else { failing = between }
   }
 
@@ -133,17 +145,16 @@ pub fn Tree.common_ancestor(self, first: Node, second: Node) -> Node {
     @path(first)[depth] != @path(second)[depth]
   }
 
-  tested claim Links.step_toward.calls.size <= 6 * skew.binary_digits(@size() - 1)
-  tested claim Links.step_beside.calls.size <= 3 * skew.binary_digits(@size() - 1)
+  tested claim Tree.step.calls.size <= 9 * skew.binary_digits(@size() - 1)
 
   height = min(@height(first), @height(second))
   var left = @ancestor(first, height), right = @ancestor(second, height)
 
   // A jump's length depends only on the height that it starts from, so the two stay level.
   while left != right {
-    (links, other) = (@nodes[left], @nodes[right])
-
-    (left, right) = links.step_beside(other)
+    // They go down by their jumps, unless those would meet. That counts as one step.
+    way = Int(@links.jump(left) != @links.jump(right))
+    (left, right) = (@step(left, way), @links.follow(right, way))
   }
 
   left
@@ -168,7 +179,7 @@ pub fn Tree.prune(edit self, tips: [Node]) -> List<Node> {
 
   // A new tree gives back the memory of the old one. Parents come before their children, so each
   // has its new number in time.
-  var pruned = Tree.new(), new_numbers = List.filled(@size(), root)
+  var pruned = Tree.new(@links.narrow_limit), new_numbers = List.filled(@size(), root)
   for node in 1..@size() {
     if is_reached[node] {
       new_numbers[node] = pruned.add_child(new_numbers[@parent(node)])
@@ -184,7 +195,7 @@ fn Tree.mark_reached(self, tips: [Node]) -> List<Bool> {
   tested claim result.size == @size()
   tested claim every node in 1..@size() { result[node] == @leads_to(tips, node) }
   tested claim every node in 1..@size() {
-    if result[node] { result[@nodes[node].parent] }
+    if result[node] { result[@links.parent(node)] }
   }
 
   tested claim every tip in tips { result[tip] }
@@ -194,7 +205,6 @@ fn Tree.mark_reached(self, tips: [Node]) -> List<Bool> {
 
   for node in reverse 1..@size() {
     // A parent comes before its children, so a mark is passed down before the loop gets there.
-
     if is_reached[node] { is_reached[@parent(node)] = true }
   }
 
@@ -204,15 +214,15 @@ fn Tree.mark_reached(self, tips: [Node]) -> List<Bool> {
 // The claims above are written in terms of these definitions.
 
 // The nodes on the way up from the root to a node, without the root. It ignores the jumps.
-pub spec fn Tree.path(self, node: Int) -> [Int] { path_in(@nodes, node) }
+pub spec fn Tree.path(self, node: Int) -> [Int] { path_in(@links, node) }
 
-spec fn path_in(nodes: [Links], node: Int) -> [Int] {
+spec fn path_in(links: LinkStore, node: Int) -> [Int] {
   decreases node
   claim result.size <= max(node, 0)
-  claim every member in result { 0 < member <= node and member < nodes.size }
+  claim every member in result { 0 < member <= node and member < links.size() }
 
-  if 0 < node < nodes.size and nodes[node].parent < node {
-    path_in(nodes, nodes[node].parent) + [node]
+  if 0 < node < links.size() and links.parent(node) < node {
+    path_in(links, links.parent(node)) + [node]
   } else {
     []
   }
@@ -245,17 +255,11 @@ pub spec fn renumbered(path: [Int], new_numbers: [Node]) -> [Int] {
 }
 
 // A node's height is right, and its jump lands on its own path, where the pattern says.
-spec fn is_linked(nodes: [Links], node: Int) -> Bool {
-  require 0 <= node < nodes.size
+spec fn is_linked(links: LinkStore, node: Int) -> Bool {
+  require 0 <= node < links.size()
 
-  links = nodes[node]
-  path = path_in(nodes, node)
-  (if node == root {
-    links.parent == root and links.jump == root
-  } else {
-    links.jump <= links.parent < node
-  })
-    and links.height == path.size
-    and links.jump_height == skew.landing(links.height)
-    and path_in(nodes, links.jump) == path[..links.jump_height]
+  (parent, jump, path) = (links.parent(node), links.jump(node), path_in(links, node))
+  (if node == root { parent == root and jump == root } else { jump <= parent < node })
+    and links.height(node) == path.size
+    and path_in(links, jump) == path[..skew.landing(path.size)]
 }

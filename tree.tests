@@ -6,7 +6,8 @@ fn chain(height: Size) -> Tree {
 }
 
 test "the jumps' lengths follow the skew-binary numbers" {
-  lengths = chain(15).nodes[1..].map(links => links.jump_length())
+  tree = chain(15)
+  lengths = List.filled_by(15, below => below + 1 - tree.links.jump(below + 1))
   expect lengths == [1, 1, 3, 1, 1, 3, 7, 1, 1, 3, 1, 1, 3, 7, 15]
 }
 

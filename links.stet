@@ -1,0 +1,68 @@
+// Where the nodes' links and heights are kept. A walk spends most of its time waiting for memory,
+// so they're kept as small as they can be.
+
+import hint
+
+pub type Node = Size
+
+pub const root: Node = 0
+
+// Which of a node's two links to follow. It's a number, so that choosing needs no branch.
+pub type Way = Int where 0 <= it <= 1
+
+pub const to_parent: Way = 0
+pub const to_jump: Way = 1
+
+// A node's height is the number of entries in the stack that it tops.
+pub data Links { parent: Node, jump: Node, height: Size }
+
+// Neither a node's links nor its height can exceed its own number, so up to this many nodes can
+// keep them in u32s. Only tests choose a lower limit.
+pub const most_narrow_nodes = 1 << 32
+
+pub type NarrowLimit = Int where 1 <= it <= most_narrow_nodes
+
+// The first nodes are narrow, and take 12 bytes each. Their heights are kept apart, since a walk
+// only needs the one that it starts from. Any nodes past the limit are in `wide`.
+pub type LinkStore {
+  pub readonly narrow_limit: NarrowLimit,
+  pairs: List<[u32; 2]>,
+  heights: List<u32>,
+  wide: List<Links>,
+}
+  tested claim @pairs.size == @heights.size and @pairs.size <= @narrow_limit
+  tested claim @wide.is_empty() or @pairs.size == @narrow_limit
+
+pub fn LinkStore.new(narrow_limit: NarrowLimit) -> LinkStore {
+  LinkStore { narrow_limit, pairs: [], heights: [], wide: [] }
+}
+
+pub fn LinkStore.size(self) -> Size { @pairs.size + @wide.size }
+
+// The test for a narrow node is free, because it takes the place of the index's guard.
+pub inline fn LinkStore.follow(self, node: Node, way: Way) -> Node {
+  if node < @pairs.size { return @pairs[node][way] }
+  hint.cold_path()
+  links = @wide[node - @pairs.size]
+  if way == to_jump { links.jump } else { links.parent }
+}
+
+pub inline fn LinkStore.parent(self, node: Node) -> Node { @follow(node, to_parent) }
+
+pub inline fn LinkStore.jump(self, node: Node) -> Node { @follow(node, to_jump) }
+
+pub inline fn LinkStore.height(self, node: Node) -> Size {
+  if node < @heights.size { return @heights[node] }
+  hint.cold_path()
+  @wide[node - @heights.size].height
+}
+
+pub inline fn LinkStore.push(edit self, links: Links) {
+  if @pairs.size < @narrow_limit {
+    @pairs.push([u32(links.parent), u32(links.jump)])
+    @heights.push(u32(links.height))
+  } else {
+    hint.cold_path()
+    @wide.push(links)
+  }
+}

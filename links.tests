@@ -1,0 +1,25 @@
+fn LinkStore.all(self) -> List<Links> {
+  List.filled_by(@size(), node => {
+    Links { parent: @parent(node), jump: @jump(node), height: @height(node) }
+  })
+}
+
+fn any_links(count: Size) -> List<Links> {
+  List.filled_by(count, node => Links { parent: node / 2, jump: node / 3, height: node })
+}
+
+test "links read the same on either side of the narrow limit" {
+  var store = LinkStore.new(each(1, 5, 10, most_narrow_nodes))
+  for links in any_links(10) { store.push(links) }
+  expect store.all() == any_links(10)
+}
+
+test "a narrow node holds any u32, and a wide one holds more" {
+  largest = most_narrow_nodes - 1
+  narrow = Links { parent: largest, jump: largest, height: largest }
+  wide = Links { parent: 1 << 40, jump: 1 << 39, height: 1 << 38 }
+  var store = LinkStore.new(1)
+  store.push(narrow)
+  store.push(wide)
+  expect store.all() == [narrow, wide]
+}
