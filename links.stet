@@ -25,7 +25,7 @@ pub type NarrowLimit = Int where 1 <= it <= most_narrow_nodes
 // The first nodes are narrow, and take 12 bytes each. Their heights are kept apart, since a walk
 // only needs the one that it starts from. Any nodes past the limit are in `wide`.
 pub type LinkStore {
-  pub readonly narrow_limit: NarrowLimit,
+  narrow_limit: NarrowLimit,
   pairs: List<[u32; 2]>,
   heights: List<u32>,
   wide: List<Links>,
@@ -65,4 +65,27 @@ pub inline fn LinkStore.push(edit self, links: Links) {
     hint.cold_path()
     @wide.push(links)
   }
+}
+
+pub inline fn LinkStore.set(edit self, node: Node, links: Links) {
+  if node < @pairs.size {
+    @pairs[node] = [u32(links.parent), u32(links.jump)]
+    @heights[node] = u32(links.height)
+  } else {
+    hint.cold_path()
+    @wide[node - @pairs.size] = links
+  }
+}
+
+// Keeps the first `size` nodes.
+pub fn LinkStore.truncate(edit self, size: Size) {
+  @wide.truncate(max(size - @pairs.size, 0))
+  @pairs.truncate(size)
+  @heights.truncate(size)
+}
+
+pub fn LinkStore.shrink_to_fit(edit self) {
+  @pairs.shrink_to_fit()
+  @heights.shrink_to_fit()
+  @wide.shrink_to_fit()
 }

@@ -23,3 +23,14 @@ test "a narrow node holds any u32, and a wide one holds more" {
   store.push(wide)
   expect store.all() == [narrow, wide]
 }
+
+test "nodes can be replaced and dropped on either side of the narrow limit" {
+  var store = LinkStore.new(5), expected = any_links(10)
+  for links in expected { store.push(links) }
+  (node, size) = (each(4, 5), each(3, 5, 8))
+  expected[node] = Links { parent: 3, jump: 0, height: 2 }
+  store.set(node, expected[node])
+  store.truncate(size)
+  store.push(expected[size])
+  expect store.all() == expected[..=size]
+}

@@ -32,7 +32,13 @@ UnknownStack is Shown {
 //
 // A handle's id is its node's number plus retired_ids, except that the empty stack's is always 0. A
 // sweep retires all the ids that were in use, so no id ever stands for two different stacks.
-pub type Forest<T: Owned> { tree: Tree, values: List<T>, retired_ids: Int }
+pub type Forest<T: Owned> {
+  tree: Tree,
+  values: List<T>,
+  retired_ids: Int,
+  // The most entries that a sweep has met, since one last gave memory back.
+  peak_count: Size,
+}
   tested claim @tree.size() == @values.size + 1 and @retired_ids >= 0
   // A handle that a sweep has retired stays retired.
   claim every pub method { @retired_ids >= old @retired_ids }
@@ -40,7 +46,7 @@ pub type Forest<T: Owned> { tree: Tree, values: List<T>, retired_ids: Int }
 pub fn Forest.new() -> Forest<T> {
   tested claim result.entry_count() == 0
 
-  Forest { tree: Tree.new(), values: [], retired_ids: 0 }
+  Forest { tree: Tree.new(), values: [], retired_ids: 0, peak_count: 0 }
 }
 
 // The number of entries in the store. An entry that many stacks share counts once.
@@ -262,13 +268,22 @@ pub fn Forest.sweep(edit self, keep: [Stack<T>]) -> List<Stack<T>> fails Unknown
 
   tips = keep.map(stack => @node_of(stack))
   @retired_ids += @values.size
-  new_numbers = @tree.prune(tips)
-  old_values = @values.take()
-  for at, value in take old_values {
-    if new_numbers[at + 1] != root { @values.push(value) }
-  }
+  @peak_count = max(@peak_count, @values.size)
+  survivors = @tree.prune(tips)
+  edit values = @values
+  survivors.each_moved((from, to) => values.swap(from - 1, to - 1))
+  @values.truncate(survivors.count - 1)
+  @release_spare_memory()
+  tips.map(tip => @stack_at(survivors.new_number(tip)))
+}
 
-  tips.map(tip => @stack_at(new_numbers[tip]))
+// A caller that sweeps often soon fills the space again, so it's only given back once nearly all of
+// it is spare.
+fn Forest.release_spare_memory(edit self) {
+  if @values.size >= @peak_count / 8 { return }
+  @tree.shrink_to_fit()
+  @values.shrink_to_fit()
+  @peak_count = @values.size
 }
 
 fn Forest.node_of(self, stack: Stack<T>) -> Node fails UnknownStack {

@@ -158,6 +158,29 @@ test "values don't have to be copyable" {
   expect forest.get(forest.sweep([stack])[0], 0)?.number == 4
 }
 
+port Seats {
+  release(number: Int)
+}
+
+unique type Hold { number: Int } cleanup Seats.release(number)
+
+test "a sweep cleans up each value that it drops, and no other" {
+  var forest = Forest<Hold>.new()
+  stacks = List.filled_by(5, number => forest.push(Stack.empty(), Hold { number }))
+  kept = forest.sweep([stacks[3], stacks[1]])
+  expect Seats.release.calls.map(call => call.args.number).sorted() == [0, 2, 4]
+  expect forest.top(kept[0])?.number == 3 and forest.top(kept[1])?.number == 1
+}
+
+test "a forest can grow as deep again after a sweep has given its memory back" {
+  var forest = Forest<Int>.new()
+  numbers = List.filled_by(200, n => n)
+  lower = forest.truncate(forest.pushed(Stack.empty(), numbers), 10)
+  regrown = forest.pushed(forest.sweep([lower])[0], numbers[10..])
+  expect forest.peak_count == 10
+  expect numbers.all(n => forest.get(regrown, n) == n)
+}
+
 // A real forest has no wide nodes until it has four billion entries.
 test "a forest that outgrows its narrow nodes gets the plain version's answers" (seed: Int) {
   set_time_limit(120s)

@@ -11,6 +11,7 @@
 
 import ./links { LinkStore, Links, NarrowLimit, Node, Way, most_narrow_nodes, root, to_jump }
 import ./skew
+import ./survivors { Survivors }
 
 // A jump of rank r has the length 2^r - 1.
 type Rank = u8 where it <= 56
@@ -161,54 +162,34 @@ pub fn Tree.common_ancestor(self, first: Node, second: Node) -> Node {
 }
 
 // Removes the nodes that aren't on the way to the root from any of `tips`, and numbers the rest
-// afresh, in the same order. Returns each node's new number, which is `root` if it was removed.
-pub fn Tree.prune(edit self, tips: [Node]) -> List<Node> {
+// afresh, in the same order.
+pub fn Tree.prune(edit self, tips: [Node]) -> Survivors {
   require every tip in tips { tip < @size() }
-  tested claim result.size == old @size() and result[root] == root
-  tested claim every node in 1..result.size {
-    (result[node] != root) == (old self).leads_to(tips, node)
-  }
-
-  tested claim is_one_to_one(result)
-  tested claim is_in_order(result) and @size() == 1 + kept_count(result)
+  tested claim @size()
+    == 1 + range_list(1, old @size()).count(node => (old self).leads_to(tips, node))
   tested claim every tip in tips {
-    result[tip] < @size() and @path(result[tip]) == renumbered((old self).path(tip), result)
+    @path(result.new_number(tip)) == (old self).path(tip).map(node => Int(result.new_number(node)))
   }
 
-  is_reached = @mark_reached(tips)
+  // A node keeps its height, so it keeps its jump. It only ever moves down, onto a node that has
+  // been moved or dropped already.
+  survivors = Survivors.find(@links, tips)
+  edit links = @links
+  survivors.each_moved((from, to) => {
+    parent = survivors.new_number(links.parent(from))
+    jump = survivors.new_number(links.jump(from))
+    links.set(to, Links { parent, jump, height: links.height(from) })
+  })
 
-  // A new tree gives back the memory of the old one. Parents come before their children, so each
-  // has its new number in time.
-  var pruned = Tree.new(@links.narrow_limit), new_numbers = List.filled(@size(), root)
-  for node in 1..@size() {
-    if is_reached[node] {
-      new_numbers[node] = pruned.add_child(new_numbers[@parent(node)])
-    }
-  }
-
-  self = pruned
-  new_numbers
+  @links.truncate(survivors.count)
+  survivors
 }
 
-fn Tree.mark_reached(self, tips: [Node]) -> List<Bool> {
-  require every tip in tips { tip < @size() }
-  tested claim result.size == @size()
-  tested claim every node in 1..@size() { result[node] == @leads_to(tips, node) }
-  tested claim every node in 1..@size() {
-    if result[node] { result[@links.parent(node)] }
-  }
-
-  tested claim every tip in tips { result[tip] }
-
-  var is_reached = List.filled(@size(), false)
-  for tip in tips { is_reached[tip] = true }
-
-  for node in reverse 1..@size() {
-    // A parent comes before its children, so a mark is passed down before the loop gets there.
-    if is_reached[node] { is_reached[@parent(node)] = true }
-  }
-
-  is_reached
+// Gives back the memory that only removed nodes needed.
+pub fn Tree.shrink_to_fit(edit self) {
+  @links.shrink_to_fit()
+  @ranks.truncate(@links.size())  // No height is as great as the number of nodes.
+  @ranks.shrink_to_fit()
 }
 
 // The claims above are written in terms of these definitions.
@@ -231,27 +212,6 @@ spec fn path_in(links: LinkStore, node: Int) -> [Int] {
 // Whether a node is on the path to any of `tips`.
 pub spec fn Tree.leads_to(self, tips: [Node], node: Int) -> Bool {
   any tip in tips { @path(tip).has(node) }
-}
-
-pub spec fn kept_count(new_numbers: [Node]) -> Int { new_numbers.count(number => number != root) }
-
-// The nodes that are kept are numbered 1, 2, 3 and so on.
-pub spec fn is_in_order(new_numbers: [Node]) -> Bool {
-  every node, number in new_numbers {
-    number == root or number == 1 + kept_count(new_numbers[..node])
-  }
-}
-
-pub spec fn is_one_to_one(new_numbers: [Node]) -> Bool {
-  every i, first in new_numbers {
-    every j, second in new_numbers { first == root or first != second or i == j }
-  }
-}
-
-pub spec fn renumbered(path: [Int], new_numbers: [Node]) -> [Int] {
-  require every node in path { 0 <= node < new_numbers.size }
-
-  path.map(node => Int(new_numbers[node]))
 }
 
 // A node's height is right, and its jump lands on its own path, where the pattern says.
