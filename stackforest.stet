@@ -123,7 +123,7 @@ pub fn Forest.pop(self, stack: Stack<T>) -> Stack<T>? fails UnknownStack {
 
 // Returns the value that has `depth` entries below it, so the bottom one is at depth 0. Returns
 // none if the stack has no such entry. It takes logarithmic time.
-pub fn Forest.get(self, stack: Stack<T>, depth: Int) -> read T? fails UnknownStack {
+pub inline fn Forest.get(self, stack: Stack<T>, depth: Int) -> read T? fails UnknownStack {
   tested claim fails == not @has(stack)
   tested claim if succeeds { identical(result, @contents(stack).get(depth)) }
   tested claim if succeeds {

@@ -22,18 +22,24 @@ pub type Tree {
   // The rank of the jump from each height. With these, a walk knows its whole way from the height
   // that it starts at, so the processor can go on to later work while the links load.
   ranks: List<Rank>,
+  // The nodes up to this one are a chain, and all later ones are above it, so the number of each is
+  // its height. In a search, that's most of every stack. A sweep finds it, and a push may lower it.
+  trunk: Node,
 }
   tested claim @links.size() > 0
   tested claim every node in 0..@links.size() { is_linked(@links, node) }
   tested claim every node in 0..@links.size() { @links.height(node) < @ranks.size }
   tested claim every height, rank in @ranks { height - length_of(rank) == skew.landing(height) }
+  tested claim @trunk < @links.size() and every node in 1..@links.size() {
+    if node <= @trunk { @links.parent(node) == node - 1 } else { @links.parent(node) >= @trunk }
+  }
 
 pub fn Tree.new(narrow_limit: NarrowLimit = most_narrow_nodes) -> Tree {
   tested claim result.size() == 1
 
   var links = LinkStore.new(narrow_limit)
   links.push(Links { parent: root, jump: root, height: 0 })
-  Tree { links, ranks: [0] }
+  Tree { links, ranks: [0], trunk: root }
 }
 
 fn length_of(rank: Rank) -> Size { (1 << Int(rank)) - 1 }
@@ -79,14 +85,17 @@ pub inline fn Tree.add_child(edit self, parent: Node) -> Node {
   // A jump either goes to the parent, or spans the two jumps that lead down from there.
   jump = if @ranks[height] == 1 { parent } else { @links.jump(@links.jump(parent)) }
   @links.push(Links { parent, jump, height })
+  @trunk = min(@trunk, parent)
   node
 }
 
 // Returns the node at a given height on the way from `start` to the root.
-pub fn Tree.ancestor(self, start: Node, height: Size) -> Node {
+pub inline fn Tree.ancestor(self, start: Node, height: Size) -> Node {
   require start < @size(), height <= @height(start)
   tested claim result <= start and @path(result) == @path(start)[..height]
   tested claim Tree.step.calls.size <= 3 * skew.binary_digits(@height(start))
+
+  if height <= @trunk { return height }
 
   // The jumps get longer, until one would reach the target or pass it.
   var node = start, level = @links.height(start), length = length_of(@ranks[level])
@@ -171,9 +180,11 @@ pub fn Tree.prune(edit self, tips: [Node]) -> Survivors {
     @path(result.new_number(tip)) == (old self).path(tip).map(node => Int(result.new_number(node)))
   }
 
+  floor = min(@trunk, tips.min() else root)
+  survivors = Survivors.find(@links, tips, floor)
+
   // A node keeps its height, so it keeps its jump. It only ever moves down, onto a node that has
   // been moved or dropped already.
-  survivors = Survivors.find(@links, tips)
   edit links = @links
   survivors.each_moved((from, to) => {
     parent = survivors.new_number(links.parent(from))
@@ -182,7 +193,19 @@ pub fn Tree.prune(edit self, tips: [Node]) -> Survivors {
   })
 
   @links.truncate(survivors.count)
+  @trunk = lowest_fork(@links, floor)
   survivors
+}
+
+// Returns the lowest node from `floor` up that has several children, or else the last node.
+fn lowest_fork(links: LinkStore, floor: Node) -> Node {
+  var lowest = links.size() - 1
+  for node in floor + 1..links.size() {
+    parent = links.parent(node)
+    if parent != node - 1 { lowest = min(lowest, parent) }
+  }
+
+  lowest
 }
 
 // Gives back the memory that only removed nodes needed.

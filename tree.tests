@@ -46,3 +46,22 @@ test "two branches meet where they forked, whatever their lengths" {
     }
   }
 }
+
+test "a sweep finds the trunk, and a push onto a lower node shortens it" {
+  var tree = chain(20)
+  _ = tree.add_child(3)
+  survivors = tree.prune([20, tree.add_child(12)])
+  expect tree.trunk == 12 and survivors.new_number(22) == 21
+  expect tree.ancestor(21, 13) == 21 and tree.ancestor(21, 12) == 12
+
+  branch = tree.add_child(tree.add_child(5))
+  expect tree.trunk == 5 and tree.ancestor(branch, 6) == 22
+}
+
+test "a sweep may cut into the trunk, or remove all of it" {
+  var tree = chain(200)
+  _ = tree.prune([200])
+  expect tree.trunk == 200
+  expect tree.prune([70, 130]).count == 131 and tree.trunk == 130
+  expect tree.prune([]).count == 1 and tree.trunk == root
+}
