@@ -10,6 +10,7 @@
 // A walk takes the jump unless that goes too far, and so needs a logarithmic number of steps.
 
 import ./links { LinkStore, Links, NarrowLimit, Node, Way, most_narrow_nodes, root, to_jump }
+import ./route { Route }
 import ./skew
 import ./survivors { Survivors }
 
@@ -105,16 +106,27 @@ pub inline fn Tree.ancestor(self, start: Node, height: Size) -> Node {
     length = length_of(@ranks[level])
   }
 
-  // From there they get shorter, since a parent's jump is half as long as one that passes over it.
   var distance = level - height
-  while distance > 0 {
+  if @is_unbroken(node, length) { return node - distance }
+
+  // From there they get shorter, since a parent's jump is half as long as one that passes over it.
+  while length > route.longest_jump and distance > 0 {
     fits = length <= distance
     node = @step(node, Int(fits))
     distance -= if fits { length } else { 1 }
     length = if fits { length } else { length >> 1 }
   }
 
+  if distance == 0 { return node }
+  var rest = Route.find(length, distance)
+  while not rest.is_done() { node = @step(node, rest.next()) }
   node
+}
+
+// Whether the nodes that a long jump passes over are numbered in a row, as they are if nothing else
+// was pushed between them. Short jumps aren't tried, since the answer would be hard to predict.
+inline fn Tree.is_unbroken(self, node: Node, length: Size) -> Bool {
+  length > 15 and node - @links.jump(node) == length
 }
 
 // Returns the highest node on the way from `start` to the root that passes a monotone test. The

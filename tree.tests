@@ -18,6 +18,19 @@ test "every height is found from every node above it" {
   }
 }
 
+test "every height is found when other nodes come between a stack's own" {
+  var tree = Tree.new(), path: List<Node> = [root]
+  gap_every = each(1, 100)
+  for height in 0..1100 {
+    if height % gap_every == 0 { _ = tree.add_child(root) }
+    path.push(tree.add_child(path[height]))
+  }
+
+  for top in [255, 510, 511, 1022, 1023, 1100] {
+    for height in 0..=top { expect tree.ancestor(path[top], height) == path[height] }
+  }
+}
+
 test "a search tests few nodes, none of them twice, and never the root" {
   tree = chain(300)
   for start in 0..=300 {
