@@ -208,9 +208,18 @@ pub fn Forest.shared_base(self, stacks: [Stack<T>]) -> Stack<T> fails UnknownSta
   }
 
   first = stacks.first() else return Stack.empty()
-  var base = @node_of(first)
-  for at, stack in stacks { base = @tree.common_ancestor(base, @node_of(stack)) }
+  var oldest = @node_of(first), newest = oldest
+  for stack in stacks {
+    node = @node_of(stack)
+    (oldest, newest) = (min(oldest, node), max(newest, node))
+  }
 
+  // In depth-first order, the nodes above any one come right after it. So the newest node's first
+  // ancestor that isn't after the oldest has both of them above it, and all those in between.
+  if newest < @tree.ordered_count { return @stack_at(@tree.ancestor_up_to(newest, oldest)) }
+
+  var base = oldest
+  for stack in stacks { base = @tree.common_ancestor(base, @node_of(stack)) }
   @stack_at(base)
 }
 

@@ -83,6 +83,22 @@ test "the shared base is the deepest entry that all the stacks have" {
   expect forest.shared_base([name]) == name and forest.shared_base([name, name]) == name
 }
 
+test "the shared base is found when pushes go back to a branch that they had left" {
+  var forest = Forest<Text>.new()
+  left = forest.pushed(Stack.empty(), ["main", "left"])
+  main = forest.truncate(left, 1)
+  right = forest.push(main, "right")
+  expect forest.tree.ordered_count == 4
+
+  higher = forest.push(left, "higher")
+  expect forest.tree.ordered_count == 4
+  expect forest.shared_base([left, right, higher]) == main
+  expect forest.shared_base([left, higher]) == left
+
+  kept = forest.sweep([left, right, higher])
+  expect forest.to_list(forest.shared_base(kept)) == ["main"]
+}
+
 test "stacks with no entry in common have an empty base, even if their values are equal" {
   var forest = Forest<Int>.new()
   first = forest.pushed(Stack.empty(), [1, 2])

@@ -11,7 +11,7 @@ pub type Survivors { floor: Node, blocks: List<Block>, pub readonly count: Size 
 // Finds the nodes that are on the way to the root from any of `tips`. Each of those ways has to
 // take in all the nodes up to `floor`.
 pub fn Survivors.find(links: LinkStore, tips: [Node], floor: Node) -> Survivors {
-  var blocks = List.filled((links.size() - floor).ceil_div(64), Block {})
+  var blocks = List.filled((links.size() - floor) / 64 + 1, Block {})
   mark(edit blocks, 0)
   for tip in tips { mark(edit blocks, tip - floor) }
 
@@ -43,7 +43,8 @@ inline fn mark(edit blocks: [Block], offset: Size) {
   blocks[offset / 64].marks |= u64(1) << (offset % 64)
 }
 
-// Survivors stay in order, so a node's new number is the number of survivors before it.
+// Survivors stay in order, so a node's new number is the number of survivors before it. That can
+// also be asked of a node that's dropped, and of the number after the last.
 pub inline fn Survivors.new_number(self, node: Node) -> Node {
   if node <= @floor { return node }
   block = @blocks[(node - @floor) / 64]

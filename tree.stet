@@ -26,6 +26,9 @@ pub type Tree {
   // The nodes up to this one are a chain, and all later ones are above it, so the number of each is
   // its height. In a search, that's most of every stack. A sweep finds it, and a push may lower it.
   trunk: Node,
+  // The nodes before this one are in depth-first order, as a call tracer's are. That is, the parent
+  // of each is on the way to the root from the node before it.
+  pub readonly ordered_count: Size,
 }
   tested claim @links.size() > 0
   tested claim every node in 0..@links.size() { is_linked(@links, node) }
@@ -35,12 +38,16 @@ pub type Tree {
     if node <= @trunk { @links.parent(node) == node - 1 } else { @links.parent(node) >= @trunk }
   }
 
+  tested claim 0 < @ordered_count <= @links.size() and every node in 1..@ordered_count {
+    path_in(@links, @links.parent(node)).is_prefix_of(path_in(@links, node - 1))
+  }
+
 pub fn Tree.new(narrow_limit: NarrowLimit = most_narrow_nodes) -> Tree {
   tested claim result.size() == 1
 
   var links = LinkStore.new(narrow_limit)
   links.push(Links { parent: root, jump: root, height: 0 })
-  Tree { links, ranks: [0], trunk: root }
+  Tree { links, ranks: [0], trunk: root, ordered_count: 1 }
 }
 
 fn length_of(rank: Rank) -> Size { (1 << Int(rank)) - 1 }
@@ -83,10 +90,14 @@ pub inline fn Tree.add_child(edit self, parent: Node) -> Node {
   height = @links.height(parent) + 1
   if height == @ranks.size { @ranks.push(next_rank(@ranks)) }
 
+  // This passes each node once at most, so it takes amortized constant time.
+  is_in_order = @ordered_count == node and @ancestor_up_to(node - 1, parent) == parent
+
   // A jump either goes to the parent, or spans the two jumps that lead down from there.
   jump = if @ranks[height] == 1 { parent } else { @links.jump(@links.jump(parent)) }
   @links.push(Links { parent, jump, height })
   @trunk = min(@trunk, parent)
+  if is_in_order { @ordered_count += 1 }
   node
 }
 
@@ -127,6 +138,18 @@ pub inline fn Tree.ancestor(self, start: Node, height: Size) -> Node {
 // was pushed between them. Short jumps aren't tried, since the answer would be hard to predict.
 inline fn Tree.is_unbroken(self, node: Node, length: Size) -> Bool {
   length > 15 and node - @links.jump(node) == length
+}
+
+// Returns the highest node on the way from `start` to the root whose number is at most `limit`.
+pub inline fn Tree.ancestor_up_to(self, start: Node, limit: Node) -> Node {
+  require start < @size()
+  tested claim result <= limit and @path(result).is_prefix_of(@path(start))
+  tested claim every node in @path(start)[@path(result).size..] { node > limit }
+  tested claim Tree.step.calls.size <= 3 * skew.binary_digits(@height(start))
+
+  var node = start
+  while node > limit { node = @step(node, Int(@links.jump(node) >= limit)) }
+  node
 }
 
 // Returns the highest node on the way from `start` to the root that passes a monotone test. The
@@ -204,6 +227,7 @@ pub fn Tree.prune(edit self, tips: [Node]) -> Survivors {
     links.set(to, Links { parent, jump, height: links.height(from) })
   })
 
+  @ordered_count = survivors.new_number(@ordered_count)
   @links.truncate(survivors.count)
   @trunk = lowest_fork(@links, floor)
   survivors
