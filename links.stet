@@ -57,6 +57,12 @@ pub inline fn LinkStore.height(self, node: Node) -> Size {
   @wide[node - @heights.size].height
 }
 
+// Starts to load a node's links, and those in the cache lines just below, where its nearest
+// ancestors often are.
+pub inline fn LinkStore.prefetch_from(self, node: Node) {
+  for line in 0..3 { @pairs.prefetch(node - 8 * line) }
+}
+
 pub inline fn LinkStore.push(edit self, links: Links) {
   if @pairs.size < @narrow_limit {
     @pairs.push([u32(links.parent), u32(links.jump)])

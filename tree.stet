@@ -9,7 +9,9 @@
 //
 // A walk takes the jump unless that goes too far, and so needs a logarithmic number of steps.
 
-import ./links { LinkStore, Links, NarrowLimit, Node, Way, most_narrow_nodes, root, to_jump }
+import ./links {
+  LinkStore, Links, NarrowLimit, Node, Way, most_narrow_nodes, root, to_jump, to_parent,
+}
 import ./route { Route }
 import ./skew
 import ./survivors { Survivors }
@@ -148,7 +150,16 @@ pub inline fn Tree.ancestor_up_to(self, start: Node, limit: Node) -> Node {
   tested claim Tree.step.calls.size <= 3 * skew.binary_digits(@height(start))
 
   var node = start
-  while node > limit { node = @step(node, Int(@links.jump(node) >= limit)) }
+  @links.prefetch_from(node)
+  while node > limit {
+    if @links.jump(node) >= limit {
+      node = @step(node, to_jump)
+      @links.prefetch_from(node)
+    } else {
+      node = @step(node, to_parent)
+    }
+  }
+
   node
 }
 
@@ -164,14 +175,21 @@ pub fn Tree.last_passing<E>(self, start: Node, passes: fn(Node) -> Bool fails E)
 
   tested claim run_test.calls.size <= 3 * skew.binary_digits(@height(start))
 
+  @links.prefetch_from(start)
   if start == root or run_test(start, passes) { return start }
 
-  // This is a binary search, so it tests no node twice.
+  // This is a binary search, so it tests no node twice. The prefetch also keeps the choice a
+  // branch, which the processor can guess its way past while a value loads.
   var passing = root, failing = start
   while @links.parent(failing) != passing {
     jump = @links.jump(failing)
     between = if jump > passing { jump } else { @links.parent(failing) }
-    if run_test(between, passes) { passing = between } else { failing = between }
+    if run_test(between, passes) {
+      passing = between
+    } else {
+      failing = between
+      @links.prefetch_from(failing)
+    }
   }
 
   passing
