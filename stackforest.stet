@@ -228,14 +228,43 @@ pub fn Forest.to_list<T: Owned + Copy>(self, stack: Stack<T>) -> List<T> fails U
   tested claim fails == not @has(stack)
   tested claim if succeeds { identical(result, @contents(stack)) }
 
-  var node = @node_of(stack), list = List<T>()
+  // The walk goes down, so it sets aside each long run of values, to be copied in one piece.
+  var node = @node_of(stack), singles = List<T>(), runs = List<Run>()
+  size = @tree.height(node)
+  singles.reserve_exact(min(size, 256))  // A deep stack may be nearly all runs.
+  var height = size
   while node != root {
-    list.push(@values[node - 1])
-    node = @tree.parent(node)
+    if @tree.unbroken_length(node, height) is some(length) {
+      runs.push(Run { start: node - length, end: node, singles_above: singles.size })
+      (node, height) = (node - length, height - length)
+    } else {
+      singles.push(@values[node - 1])
+      (node, height) = (@tree.parent(node), height - 1)
+    }
   }
 
-  list.reverse()
+  if runs.is_empty() {
+    singles.reverse()
+    return singles
+  }
+
+  var list = List<T>()
+  list.reserve_exact(size)
+  for run in reverse runs {
+    move_reversed(edit singles, run.singles_above, edit list)
+    list.extend(@values[run.start..run.end])
+  }
+
+  move_reversed(edit singles, 0, edit list)
   list
+}
+
+// A stretch of a forest's values that's all in one stack.
+type Run { start: Size, end: Size, singles_above: Size }
+
+// Moves items from the end of one list to the end of another, until `left` remain.
+fn move_reversed<T: Owned>(edit from: List<T>, left: Size, edit to: List<T>) {
+  while from.size > left and from.pop() is some(item) { to.push(item) }
 }
 
 // Drops every entry that isn't in one of the given stacks, and returns a replacement for each of

@@ -42,6 +42,17 @@ test "truncating returns the handle that the shorter stack already had" {
   expect forest.truncate(stack, each(5, 6, 1 << 56)) == stack
 }
 
+test "a copy is in order, whether or not other pushes came between the stack's own" {
+  var forest = Forest<Text>.new(), stack = Stack<Text>.empty()
+  words = List.filled_by(300, n => "word {n}")
+  for stretch in words.chunks(each(1, 31, 70, 300)) {
+    stack = forest.pushed(stack, stretch)
+    _ = forest.push(stack, "aside")
+  }
+
+  expect forest.to_list(stack) == words
+}
+
 test "a search finds the last of several equal values" {
   var forest = Forest<Int>.new()
   expected = forest.pushed(Stack.empty(), [1, 5, 5, 5])

@@ -142,6 +142,12 @@ inline fn Tree.is_unbroken(self, node: Node, length: Size) -> Bool {
   length > 15 and node - @links.jump(node) == length
 }
 
+// The length of a node's jump, if that's unbroken. The caller knows the height, which saves a load.
+pub inline fn Tree.unbroken_length(self, node: Node, height: Size) -> Size? {
+  length = length_of(@ranks[height])
+  if @is_unbroken(node, length) { length } else { none }
+}
+
 // Returns the highest node on the way from `start` to the root whose number is at most `limit`.
 pub inline fn Tree.ancestor_up_to(self, start: Node, limit: Node) -> Node {
   require start < @size()
