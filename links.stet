@@ -39,6 +39,8 @@ pub fn LinkStore.new(narrow_limit: NarrowLimit) -> LinkStore {
 
 pub fn LinkStore.size(self) -> Size { @pairs.size + @wide.size }
 
+pub fn LinkStore.is_narrow(self) -> Bool { @wide.is_empty() }
+
 // The test for a narrow node is free, because it takes the place of the index's guard.
 pub inline fn LinkStore.follow(self, node: Node, way: Way) -> Node {
   if node < @pairs.size { return @pairs[node][way] }

@@ -304,15 +304,15 @@ pub fn Forest.sweep(edit self, keep: [Stack<T>]) -> List<Stack<T>> fails Unknown
     }
   }
 
-  tips = keep.map(stack => @node_of(stack))
+  var tips = keep.map(stack => @node_of(stack))
   @retired_ids += @values.size
   @peak_count = max(@peak_count, @values.size)
-  survivors = @tree.prune(tips)
+  survivors = @tree.prune(edit tips)
   edit values = @values
   survivors.each_moved((from, to) => values.swap(from - 1, to - 1))
   @values.truncate(survivors.count - 1)
   @release_spare_memory()
-  tips.map(tip => @stack_at(survivors.new_number(tip)))
+  tips.map(tip => @stack_at(tip))
 }
 
 // A caller that sweeps often soon fills the space again, so it's only given back once nearly all of

@@ -14,6 +14,7 @@ import ./links {
 }
 import ./route { Route }
 import ./skew
+import ./spine { Spine }
 import ./survivors { Survivors }
 
 // A jump of rank r has the length 2^r - 1.
@@ -26,8 +27,9 @@ pub type Tree {
   // that it starts at, so the processor can go on to later work while the links load.
   ranks: List<Rank>,
   // The nodes up to this one are a chain, and all later ones are above it, so the number of each is
-  // its height. In a search, that's most of every stack. A sweep finds it, and a push may lower it.
+  // its height. A sweep finds it, so that the next one can skip it. A push may lower it.
   trunk: Node,
+  spine: Spine,
   // The nodes before this one are in depth-first order, as a call tracer's are. That is, the parent
   // of each is on the way to the root from the node before it.
   pub readonly ordered_count: Size,
@@ -49,7 +51,7 @@ pub fn Tree.new(narrow_limit: NarrowLimit = most_narrow_nodes) -> Tree {
 
   var links = LinkStore.new(narrow_limit)
   links.push(Links { parent: root, jump: root, height: 0 })
-  Tree { links, ranks: [0], trunk: root, ordered_count: 1 }
+  Tree { links, ranks: [0], trunk: root, spine: Spine.new(), ordered_count: 1 }
 }
 
 fn length_of(rank: Rank) -> Size { (1 << Int(rank)) - 1 }
@@ -99,6 +101,7 @@ pub inline fn Tree.add_child(edit self, parent: Node) -> Node {
   jump = if @ranks[height] == 1 { parent } else { @links.jump(@links.jump(parent)) }
   @links.push(Links { parent, jump, height })
   @trunk = min(@trunk, parent)
+  @spine.add_child(parent)
   if is_in_order { @ordered_count += 1 }
   node
 }
@@ -109,7 +112,7 @@ pub inline fn Tree.ancestor(self, start: Node, height: Size) -> Node {
   tested claim result <= start and @path(result) == @path(start)[..height]
   tested claim Tree.step.calls.size <= 3 * skew.binary_digits(@height(start))
 
-  if height <= @trunk { return height }
+  if @spine.ancestor(start, height) is some(found) { return found }
 
   // The jumps get longer, until one would reach the target or pass it.
   var node = start, level = @links.height(start), length = length_of(@ranks[level])
@@ -230,13 +233,14 @@ pub fn Tree.common_ancestor(self, first: Node, second: Node) -> Node {
 }
 
 // Removes the nodes that aren't on the way to the root from any of `tips`, and numbers the rest
-// afresh, in the same order.
-pub fn Tree.prune(edit self, tips: [Node]) -> Survivors {
+// afresh, in the same order. It replaces each tip by its new number.
+pub fn Tree.prune(edit self, edit tips: [Node]) -> Survivors {
   require every tip in tips { tip < @size() }
   tested claim @size()
-    == 1 + range_list(1, old @size()).count(node => (old self).leads_to(tips, node))
-  tested claim every tip in tips {
-    @path(result.new_number(tip)) == (old self).path(tip).map(node => Int(result.new_number(node)))
+    == 1 + range_list(1, old @size()).count(node => (old self).leads_to(old tips, node))
+  tested claim every at, tip in old tips {
+    tips[at] == result.new_number(tip)
+      and @path(tips[at]) == (old self).path(tip).map(node => Int(result.new_number(node)))
   }
 
   floor = min(@trunk, tips.min() else root)
@@ -254,6 +258,8 @@ pub fn Tree.prune(edit self, tips: [Node]) -> Survivors {
   @ordered_count = survivors.new_number(@ordered_count)
   @links.truncate(survivors.count)
   @trunk = lowest_fork(@links, floor)
+  for edit tip in tips { tip = survivors.new_number(tip) }
+  @spine.rebuild(@links, floor, @trunk, tips)
   survivors
 }
 
@@ -271,6 +277,7 @@ fn lowest_fork(links: LinkStore, floor: Node) -> Node {
 // Gives back the memory that only removed nodes needed.
 pub fn Tree.shrink_to_fit(edit self) {
   @links.shrink_to_fit()
+  @spine.shrink_to_fit()
   @ranks.truncate(@links.size())  // No height is as great as the number of nodes.
   @ranks.shrink_to_fit()
 }

@@ -5,6 +5,8 @@ fn chain(height: Size) -> Tree {
   tree
 }
 
+fn Tree.keep(edit self, take tips: List<Node>) -> Survivors { @prune(edit tips) }
+
 test "the jumps' lengths follow the skew-binary numbers" {
   tree = chain(15)
   lengths = List.filled_by(15, below => below + 1 - tree.links.jump(below + 1))
@@ -63,7 +65,7 @@ test "two branches meet where they forked, whatever their lengths" {
 test "a sweep finds the trunk, and a push onto a lower node shortens it" {
   var tree = chain(20)
   _ = tree.add_child(3)
-  survivors = tree.prune([20, tree.add_child(12)])
+  survivors = tree.keep([20, tree.add_child(12)])
   expect tree.trunk == 12 and survivors.new_number(22) == 21
   expect tree.ancestor(21, 13) == 21 and tree.ancestor(21, 12) == 12
 
@@ -73,8 +75,21 @@ test "a sweep finds the trunk, and a push onto a lower node shortens it" {
 
 test "a sweep may cut into the trunk, or remove all of it" {
   var tree = chain(200)
-  _ = tree.prune([200])
+  _ = tree.keep([200])
   expect tree.trunk == 200
-  expect tree.prune([70, 130]).count == 131 and tree.trunk == 130
-  expect tree.prune([]).count == 1 and tree.trunk == root
+  expect tree.keep([70, 130]).count == 131 and tree.trunk == 130
+  expect tree.keep([]).count == 1 and tree.trunk == root
+}
+
+test "the spine follows most of the tips, and a node reads just its own part from it" {
+  var tree = chain(10)
+  lone = tree.add_child(tree.add_child(4))
+  sibling = tree.add_child(9)
+  _ = tree.keep([lone, 10, sibling])
+  expect tree.spine.ancestor(sibling, 9) == 9 and tree.spine.ancestor(sibling, 10) is none
+  expect tree.spine.ancestor(lone, 4) == 4 and tree.spine.ancestor(lone, 5) is none
+
+  (high, low) = (tree.add_child(10), tree.add_child(2))
+  expect tree.spine.ancestor(high, 10) == 10 and tree.spine.ancestor(high, 11) is none
+  expect tree.spine.ancestor(low, 2) == 2 and tree.spine.ancestor(low, 3) is none
 }
