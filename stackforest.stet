@@ -318,7 +318,7 @@ pub fn Forest.sweep(edit self, keep: [Stack<T>]) -> List<Stack<T>> fails Unknown
 // A caller that sweeps often soon fills the space again, so it's only given back once nearly all of
 // it is spare.
 fn Forest.release_spare_memory(edit self) {
-  if @values.size >= @peak_count / 8 { return }
+  if @values.size >= @peak_count / 16 { return }
   @tree.shrink_to_fit()
   @values.shrink_to_fit()
   @peak_count = @values.size
