@@ -32,8 +32,10 @@ const routes: List<Route> = List.filled_by(4 * longest_jump + 1, at => {
 })
 
 fn work_out(length: Size, distance: Size) -> Route {
+  decreases distance
+
   if distance == 0 { return Route { bits: 1 } }
-  (way, rest) = if length <= distance {
+  (way, rest) = if 0 < length <= distance {
     (to_jump, work_out(length, distance - length))
   } else {
     (to_parent, work_out(length / 2, distance - 1))

@@ -1,7 +1,7 @@
 // One path up from the root, which a sweep chooses to be shared by as many stacks as it can. Each
 // node knows how much of it is its own path too, so a read that low down needs no walk.
 
-import ./links { LinkStore, Node }
+import ./links { LinkStore, Node, root }
 
 // Until a sweep, both lists are empty.
 pub type Spine {
@@ -42,7 +42,10 @@ pub fn Spine.rebuild(edit self, links: LinkStore, floor: Node, trunk: Node, tips
   // Each item from the trunk's top on first counts the tips that its node leads to.
   @forks.grow_to(links.size(), 0)
   @forks[trunk] = 0
-  for tip in tips { @forks[max(tip, trunk)] = 1 }
+  for tip in tips {
+    if tip > trunk { @forks[tip] = 1 }
+  }
+
   for node in reverse trunk + 1..links.size() { @forks[links.parent(node)] += @forks[node] }
 
   var top = trunk, top_count = Int(replace(edit @forks[trunk], u32(trunk)))
@@ -61,4 +64,24 @@ pub fn Spine.rebuild(edit self, links: LinkStore, floor: Node, trunk: Node, tips
 pub fn Spine.shrink_to_fit(edit self) {
   @nodes.shrink_to_fit()
   @forks.shrink_to_fit()
+}
+
+// Whether the spine is empty, or else takes in the trunk and is right about every node's path.
+pub spec fn Spine.fits(self, links: LinkStore, trunk: Node) -> Bool {
+  (@nodes.is_empty() and @forks.is_empty())
+    or (@forks.size == links.size() and @nodes.size > trunk and @is_a_path(links))
+}
+
+spec fn Spine.is_a_path(self, links: LinkStore) -> Bool {
+  (every height, node in @nodes {
+    node < links.size()
+      and if height == 0 { node == root } else { links.parent(node) == @nodes[height - 1] }
+  })
+    and every node, fork in @forks {
+      height = links.height(node)
+      parent = links.parent(node)
+      parent < @forks.size
+        and fork
+          == if height < @nodes.size and @nodes[height] == node { height } else { @forks[parent] }
+    }
 }

@@ -42,6 +42,7 @@ pub type Tree {
     if node <= @trunk { @links.parent(node) == node - 1 } else { @links.parent(node) >= @trunk }
   }
 
+  tested claim @spine.fits(@links, @trunk)
   tested claim 0 < @ordered_count <= @links.size() and every node in 1..@ordered_count {
     path_in(@links, @links.parent(node)).is_prefix_of(path_in(@links, node - 1))
   }
