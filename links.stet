@@ -30,8 +30,8 @@ pub type LinkStore {
   heights: List<u32>,
   wide: List<Links>,
 }
-  tested claim @pairs.size == @heights.size and @pairs.size <= @narrow_limit
-  tested claim @wide.is_empty() or @pairs.size == @narrow_limit
+  claim @pairs.size == @heights.size and @pairs.size <= @narrow_limit
+  claim @wide.is_empty() or @pairs.size == @narrow_limit
 
 pub fn LinkStore.new(narrow_limit: NarrowLimit) -> LinkStore {
   LinkStore { narrow_limit, pairs: [], heights: [], wide: [] }

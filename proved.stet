@@ -11,12 +11,12 @@ pub fn sweep_then_change(
   keep: [Stack<Text>],
   changes: [Change],
 ) {
-  tested claim if succeeds and (old forest).has(stack) and not stack.is_empty() {
-    not forest.has(stack)
-  }
+  claim if succeeds and (old forest).has(stack) and not stack.is_empty() { not forest.has(stack) }
 
   _ = forest.sweep(keep)
   for change in changes {
+    invariant if (old forest).has(stack) and not stack.is_empty() { forest.has_retired(stack) }
+
     match change {
       :push(base, value) => _ = forest.push(base, value) catch _ { continue }
       :sweep(stacks) => _ = forest.sweep(stacks) catch _ { continue }

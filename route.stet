@@ -1,9 +1,9 @@
 // The last steps of a walk, looked up in a table. Following them takes few instructions, which lets
 // the processor have more walks under way at once.
 
-import ./links { Way, to_jump, to_parent }
+import ./links { Way }
 
-// The links to follow, a bit for each from the lowest, and then a 1 to mark the end.
+// The links to follow, a Way in each bit from the lowest, and then a 1 to mark the end.
 pub type Route { bits: u16 }
 
 // A route from a longer jump might not fit in its 16 bits.
@@ -31,15 +31,19 @@ const routes: List<Route> = List.filled_by(4 * longest_jump + 1, at => {
   work_out(length, min(at - 2 * length, 2 * length))
 })
 
-fn work_out(length: Size, distance: Size) -> Route {
-  decreases distance
+fn work_out(first_length: Size, whole_distance: Size) -> Route {
+  var length = first_length, distance = whole_distance, bits = 0, count = 0
+  while distance > 0 {
+    if 0 < length <= distance {
+      bits |= 1 << count
+      distance -= length
+    } else {
+      length /= 2
+      distance -= 1
+    }
 
-  if distance == 0 { return Route { bits: 1 } }
-  (way, rest) = if 0 < length <= distance {
-    (to_jump, work_out(length, distance - length))
-  } else {
-    (to_parent, work_out(length / 2, distance - 1))
+    count += 1
   }
 
-  Route { bits: 2 * rest.bits + u16(way) }
+  Route { bits: u16(bits | (1 << count)) }
 }

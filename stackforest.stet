@@ -39,12 +39,12 @@ pub type Forest<T: Owned> {
   // The most entries that a sweep has met, since one last gave memory back.
   peak_count: Size,
 }
-  tested claim @tree.size() == @values.size + 1 and @retired_ids >= 0
+  claim @tree.size() == @values.size + 1 and @retired_ids >= 0
   // A handle that a sweep has retired stays retired.
   claim every pub method { @retired_ids >= old @retired_ids }
 
 pub fn Forest.new() -> Forest<T> {
-  tested claim result.entry_count() == 0
+  claim result.entry_count() == 0
 
   Forest { tree: Tree.new(), values: [], retired_ids: 0, peak_count: 0 }
 }
@@ -55,8 +55,8 @@ pub fn Forest.entry_count(self) -> Size { @values.size }
 // Whether the forest accepts this handle. It's false for any from before a sweep, unless it's
 // empty.
 pub fn Forest.has(self, stack: Stack<T>) -> Bool {
-  tested claim if stack.is_empty() { result and @contents(stack).is_empty() }
-  tested claim if @has_retired(stack) { not result }
+  claim if stack.is_empty() { result and @contents(stack).is_empty() }
+  claim if @has_retired(stack) { not result }
 
   stack.is_empty() or (stack.id > @retired_ids and stack.id - @retired_ids <= @values.size)
 }
@@ -64,22 +64,22 @@ pub fn Forest.has(self, stack: Stack<T>) -> Bool {
 // Returns a stack that has the value on top of the given one. It takes amortized constant time.
 pub inline fn Forest.push(edit self, stack: Stack<T>, take value: T) -> Stack<T>
     fails UnknownStack {
-  tested claim fails == not (old self).has(stack)
-  tested claim if fails { identical(self, old self) }
-  tested claim if succeeds {
+  claim fails == not (old self).has(stack)
+  claim if fails { identical(self, old self) }
+  claim if succeeds {
     @has(result) and not (old self).has(result) and @entry_count() == old @entry_count() + 1
   }
 
-  tested claim if succeeds {
+  claim if succeeds {
     identical(@contents(result), (old self).contents(stack) + [old value])
   }
 
-  tested claim if succeeds {
+  claim if succeeds {
     @entries(result)[..@entries(result).size - 1] == (old self).entries(stack)
   }
 
   // A push never changes what any existing handle reads.
-  tested claim every other: Stack<T> {
+  claim every other: Stack<T> {
     if (old self).has(other) {
       @has(other)
         and @entries(other) == (old self).entries(other)
@@ -94,7 +94,7 @@ pub inline fn Forest.push(edit self, stack: Stack<T>, take value: T) -> Stack<T>
 
 // The number of entries in a stack.
 pub fn Forest.size(self, stack: Stack<T>) -> Size fails UnknownStack {
-  tested claim fails == not @has(stack)
+  claim fails == not @has(stack)
   tested claim if succeeds { result == @contents(stack).size }
 
   @tree.height(@node_of(stack))
@@ -102,7 +102,7 @@ pub fn Forest.size(self, stack: Stack<T>) -> Size fails UnknownStack {
 
 // Returns the value that was pushed last, or none if the stack is empty.
 pub fn Forest.top(self, stack: Stack<T>) -> read T? fails UnknownStack {
-  tested claim fails == not @has(stack)
+  claim fails == not @has(stack)
   tested claim if succeeds { identical(result, @contents(stack).last()) }
 
   node = @node_of(stack)
@@ -111,7 +111,7 @@ pub fn Forest.top(self, stack: Stack<T>) -> read T? fails UnknownStack {
 
 // Returns the stack without its top entry, or none if it's empty.
 pub fn Forest.pop(self, stack: Stack<T>) -> Stack<T>? fails UnknownStack {
-  tested claim fails == not @has(stack)
+  claim fails == not @has(stack)
   tested claim if succeeds { (result is none) == @contents(stack).is_empty() }
   tested claim if succeeds and result is some(rest) {
     @is_cut_to(stack, @contents(stack).size - 1, rest)
@@ -124,7 +124,7 @@ pub fn Forest.pop(self, stack: Stack<T>) -> Stack<T>? fails UnknownStack {
 // Returns the value that has `depth` entries below it, so the bottom one is at depth 0. Returns
 // none if the stack has no such entry. It takes logarithmic time.
 pub inline fn Forest.get(self, stack: Stack<T>, depth: Int) -> read T? fails UnknownStack {
-  tested claim fails == not @has(stack)
+  claim fails == not @has(stack)
   tested claim if succeeds { identical(result, @contents(stack).get(depth)) }
   tested claim if succeeds {
     Tree.step.calls.size <= 3 * binary_digits(@contents(stack).size)
@@ -138,7 +138,7 @@ pub inline fn Forest.get(self, stack: Stack<T>, depth: Int) -> read T? fails Unk
 // Returns the stack of the lowest `size` entries, or the whole stack if it has no more than that.
 // It takes logarithmic time.
 pub fn Forest.truncate(self, stack: Stack<T>, size: Size) -> Stack<T> fails UnknownStack {
-  tested claim fails == not @has(stack)
+  claim fails == not @has(stack)
   tested claim if succeeds { @is_cut_to(stack, min(size, @contents(stack).size), result) }
   tested claim if succeeds {
     Tree.step.calls.size <= 3 * binary_digits(@contents(stack).size)
@@ -159,7 +159,7 @@ pub fn Forest.last_passing<T: Owned, E>(
   stack: Stack<T>,
   passes: fn(T) -> Bool fails E,
 ) -> Stack<T>? fails UnknownStack | E {
-  tested claim (fails UnknownStack) == not @has(stack)
+  claim (fails UnknownStack) == not @has(stack)
   tested claim if succeeds and result is some(found) {
     @is_cut_to(stack, @contents(found).size, found)
       and @contents(found).last() is some(value)
@@ -178,9 +178,7 @@ pub fn Forest.last_passing<T: Owned, E>(
   }
 
   // If the top passes, it finds the top. That covers a test that's monotone the other way.
-  tested claim if succeeds and @contents(stack).last() is some(value) and passes(value) {
-    result == stack
-  }
+  claim if succeeds and @contents(stack).last() is some(value) and passes(value) { result == stack }
 
   found = @tree.last_passing(@node_of(stack), node => passes(@values[node - 1]))
   if found == root { none } else { @stack_at(found) }
@@ -190,8 +188,8 @@ pub fn Forest.last_passing<T: Owned, E>(
 // stack if they have none in common, or if no stacks are given. Entries that were pushed separately
 // aren't shared, even if their values are equal. It takes logarithmic time for each stack.
 pub fn Forest.shared_base(self, stacks: [Stack<T>]) -> Stack<T> fails UnknownStack {
-  tested claim fails == stacks.any(stack => not @has(stack))
-  tested claim if succeeds and stacks.is_empty() { result.is_empty() }
+  claim fails == stacks.any(stack => not @has(stack))
+  claim if succeeds and stacks.is_empty() { result.is_empty() }
   tested claim if succeeds {
     Tree.step.calls.size <= stacks.size * 9 * binary_digits(@entry_count())
   }
@@ -225,7 +223,7 @@ pub fn Forest.shared_base(self, stacks: [Stack<T>]) -> Stack<T> fails UnknownSta
 
 // Copies a stack's values, from the bottom to the top.
 pub fn Forest.to_list<T: Owned + Copy>(self, stack: Stack<T>) -> List<T> fails UnknownStack {
-  tested claim fails == not @has(stack)
+  claim fails == not @has(stack)
   tested claim if succeeds { identical(result, @contents(stack)) }
 
   // The walk goes down, so it sets aside each long run of values, to be copied in one piece.
@@ -271,8 +269,8 @@ fn move_reversed<T: Owned>(edit from: List<T>, left: Size, edit to: List<T>) {
 // their handles, in the same order. From then on, all older handles are refused, including the ones
 // that were given. It takes time in proportion to the number of entries and handles.
 pub fn Forest.sweep(edit self, keep: [Stack<T>]) -> List<Stack<T>> fails UnknownStack {
-  tested claim fails == keep.any(stack => not (old self).has(stack))
-  tested claim if fails { identical(self, old self) }
+  claim fails == keep.any(stack => not (old self).has(stack))
+  claim if fails { identical(self, old self) }
 
   // Each replacement reads what its handle did.
   tested claim if succeeds {
@@ -298,7 +296,7 @@ pub fn Forest.sweep(edit self, keep: [Stack<T>]) -> List<Stack<T>> fails Unknown
     }
   }
 
-  tested claim if succeeds {
+  claim if succeeds {
     every stack: Stack<T> {
       if (old self).has(stack) and not stack.is_empty() { @has_retired(stack) }
     }

@@ -37,7 +37,7 @@ pub type Tree {
   tested claim @links.size() > 0
   tested claim every node in 0..@links.size() { is_linked(@links, node) }
   tested claim every node in 0..@links.size() { @links.height(node) < @ranks.size }
-  tested claim every height, rank in @ranks { height - length_of(rank) == skew.landing(height) }
+  claim every height, rank in @ranks { height - length_of(rank) == skew.landing(height) }
   tested claim @trunk < @links.size() and every node in 1..@links.size() {
     if node <= @trunk { @links.parent(node) == node - 1 } else { @links.parent(node) >= @trunk }
   }
@@ -48,7 +48,7 @@ pub type Tree {
   }
 
 pub fn Tree.new(narrow_limit: NarrowLimit = most_narrow_nodes) -> Tree {
-  tested claim result.size() == 1
+  claim result.size() == 1
 
   var links = LinkStore.new(narrow_limit)
   links.push(Links { parent: root, jump: root, height: 0 })
@@ -87,9 +87,9 @@ pub inline fn Tree.parent(self, node: Node) -> Node {
 
 pub inline fn Tree.add_child(edit self, parent: Node) -> Node {
   require parent < @size()
-  tested claim result == old @size() and @size() == old @size() + 1
-  tested claim @path(result) == (old self).path(parent) + [result]
-  tested claim every node in 0..result { @path(node) == (old self).path(node) }
+  claim result == old @size() and @size() == old @size() + 1
+  claim @path(result) == (old self).path(parent) + [result]
+  claim every node in 0..result { @path(node) == (old self).path(node) }
 
   node = @size()
   height = @links.height(parent) + 1
@@ -178,7 +178,7 @@ pub inline fn Tree.ancestor_up_to(self, start: Node, limit: Node) -> Node {
 pub fn Tree.last_passing<E>(self, start: Node, passes: fn(Node) -> Bool fails E) -> Node fails E {
   require start < @size()
   tested claim if succeeds { result <= start and @path(result).is_prefix_of(@path(start)) }
-  tested claim if succeeds { result == root or passes(result) }
+  claim if succeeds { result == root or passes(result) }
   tested claim if succeeds and result != start {
     @path(start).get(@path(result).size) is some(next) and not passes(next) and not passes(start)
   }
@@ -237,6 +237,7 @@ pub fn Tree.common_ancestor(self, first: Node, second: Node) -> Node {
 // afresh, in the same order. It replaces each tip by its new number.
 pub fn Tree.prune(edit self, edit tips: [Node]) -> Survivors {
   require every tip in tips { tip < @size() }
+  claim @size() == min(old @size(), result.count)
   tested claim @size()
     == 1 + range_list(1, old @size()).count(node => (old self).leads_to(old tips, node))
   tested claim every at, tip in old tips {

@@ -50,6 +50,12 @@ test "a search tests few nodes, none of them twice, and never the root" {
   }
 }
 
+// This is short enough for the claims to be checked on every call.
+test "a search stops just below the first node that fails" {
+  last = each(0..=20)
+  expect chain(20).last_passing(20, node => node <= last) == last
+}
+
 test "two branches meet where they forked, whatever their lengths" {
   for fork in 0..=70 {
     var tree = chain(70), branch = fork
