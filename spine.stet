@@ -68,20 +68,21 @@ pub fn Spine.shrink_to_fit(edit self) {
 
 // Whether the spine is empty, or else takes in the trunk and is right about every node's path.
 pub spec fn Spine.fits(self, links: LinkStore, trunk: Node) -> Bool {
-  (@nodes.is_empty() and @forks.is_empty())
-    or (@forks.size == links.size() and @nodes.size > trunk and @is_a_path(links))
+  if @nodes.is_empty() { return @forks.is_empty() }
+  @forks.size == links.size() and @nodes.size > trunk and @is_a_path(links) and @has_forks(links)
 }
 
 spec fn Spine.is_a_path(self, links: LinkStore) -> Bool {
-  (every height, node in @nodes {
+  every height, node in @nodes {
     node < links.size()
       and if height == 0 { node == root } else { links.parent(node) == @nodes[height - 1] }
-  })
-    and every node, fork in @forks {
-      height = links.height(node)
-      parent = links.parent(node)
-      parent < @forks.size
-        and fork
-          == if height < @nodes.size and @nodes[height] == node { height } else { @forks[parent] }
-    }
+  }
+}
+
+spec fn Spine.has_forks(self, links: LinkStore) -> Bool {
+  every node, fork in @forks {
+    (height, parent) = (links.height(node), links.parent(node))
+    is_on_path = height < @nodes.size and @nodes[height] == node
+    parent < @forks.size and fork == if is_on_path { height } else { @forks[parent] }
+  }
 }

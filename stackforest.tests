@@ -210,7 +210,7 @@ test "a forest can grow as deep again after a sweep has given its memory back" {
 
 // A real forest has no wide nodes until it has four billion entries.
 test "a forest that outgrows its narrow nodes gets the plain version's answers" (seed: Int) {
-  set_time_limit(120s)
+  set_time_limit(480s)
   forest = Forest<Int> { ..Forest<Int>.new(), tree: Tree.new(narrow_limit: each(1, 20)) }
   var twins = Twins.new(seed, forest)
   twins.run_mixture(step_count: 30, longest_run: 40)

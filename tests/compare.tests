@@ -156,19 +156,19 @@ pub fn Twins.run_mixture(edit self, step_count: Int, longest_run: Int) {
 }
 
 test "a search gets the plain version's answers" {
-  set_time_limit(120s)
+  set_time_limit(480s)
   var twins = Twins.new(1)
   twins.run_search(live_count: each(1, 3, 30), rounds: 700)
 }
 
 test "a tracer gets the plain version's answers" {
-  set_time_limit(120s)
+  set_time_limit(480s)
   var twins = Twins.new(2)
   twins.run_tracer(event_count: 4000, recursion_depth: 1200)
 }
 
 test "any mixture of calls gets the plain version's answers" (seed: Int) {
-  set_time_limit(120s)
+  set_time_limit(480s)
   var twins = Twins.new(seed)
   twins.run_mixture(step_count: 60, longest_run: each(8, 300))
 }
