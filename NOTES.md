@@ -22,6 +22,7 @@
 - The shared base of no stacks is the empty stack.
 - A sweep may name a handle twice, and then returns the same replacement twice.
 - A sweep ends the older handles even if it drops no entry.
+- A sweep drops the values that it removes before it returns. Their cleanups run in no set order.
 - With a test that isn't monotone, an entry that a search returns still passes it.
 - A negative size for `truncate` is a caller's bug, and panics. A negative depth for `get` finds none.
 - A copy of a forest accepts the handles that the original had at that time. Later handles belong

@@ -51,28 +51,55 @@ These are methods of a `Forest<T>`, and n is the size of the stack.
 - **A test is monotone** if its answer changes at most once on the way up the stack, as
   `call.started_ms <= 50` does. With any other test, a search may miss entries that pass.
 
-An entry takes 32 bytes, plus its value. In a forest of four million, with stacks up to two million
-deep, we measured about 30 ns for a push, 2 µs for a random read, 5 µs for a search or the base of
-two stacks, and 35 ns an entry for a sweep (test/large.stet).
+## Speed and size
+An entry takes 12 bytes plus its value, and 4 more once the forest has been swept. Entries past the
+first four billion take 12 more. Each level of the deepest stack adds up to 5 bytes. A sweep keeps
+the space that it frees for later pushes, until it leaves under a sixteenth of the most entries that
+the forest has had.
+
+Every entry has its skew-binary jump, which gives the times above for any shape of forest. Some
+common shapes are faster:
+- After a sweep, reading from the part that most of the kept stacks share takes constant time, and
+  later sweeps skip the part that all of them share.
+- Entries that were pushed one on another, with no push in between, are read with a shorter walk
+  and copied in one piece.
+- While each push is onto the newest stack or a lower part of it, as in a call tracer, the shared
+  base of any number of stacks takes one walk.
+
+| We measured | Time | Memory |
+|-|-|-|
+| bench/search.stet: 1,000 live stacks for 20,000 rounds, so 20 million pushes and reads | 0.8 s | 4 MB |
+| The same with 10 stacks for 200,000 rounds | 0.07 s | 6 MB |
+| bench/tracer.stet: ten million calls and returns, and four million queries | 2.4 s | 114 MB |
+
+In a forest of four million, with stacks up to two million deep, we measured about 30 ns for a push,
+0.3 µs for a random read, 2 µs for a search, 3 µs for the base of two stacks, and 10 ns an entry for
+a sweep (test/large.stet). Most of a query's time there is spent waiting for memory.
 
 ## What's proved
-- A push returns the stack with one more value on top, and never changes what any existing handle
-  reads.
-- `size`, `top`, `pop`, `get`, `truncate` and `to_list` give what a plain list would.
-- With a monotone test, `last_passing` finds the last entry that passes, or none if none does.
-- The shared base is the deepest entry that all the stacks have.
-- A sweep keeps exactly the entries that the named handles reach. Each replacement reads what its
-  handle did, and two replacements share just the entries that their handles shared.
-- A handle from before a sweep is refused, whatever is pushed or swept later. A call refuses only
-  the handles for which `has` is false.
-- Where b is the number of binary digits in n (20 for a million), `get` and `truncate` take at most
-  3b steps along links, and the walk behind `last_passing` runs its test at most 3b times.
-  `shared_base` takes at most 9b steps for each stack, with b taken from the store's size.
+- A push adds one entry, with the given value, on top of the given stack's entries. It changes
+  neither the entries nor the values of any existing stack. That the calls which read then return
+  those values is only tested.
+- A handle from before a sweep is refused, whatever is pushed or swept later.
+- A call fails with `UnknownStack` just when `has` is false for a handle that it's given, and it
+  then changes nothing.
 
 The proofs are about calls that return, and are checked for the types of value and the search tests
 that this project uses. Indexes and sums that the compiler doesn't prove are checked at run time.
 
 ## What's only tested
-- That calls return without a panic, that handles compare as described, and that a search passes on
-  its test's failure. A model test runs generated sequences of calls beside plain lists.
-- The times of `push` and `sweep`, and the sizes in memory, are only measured.
+These are stated as `tested claim`s, so a caller's own proofs can't rely on them. They were proved
+before the package was tuned, and their proofs haven't been redone.
+- `size`, `top`, `pop`, `get`, `truncate` and `to_list` give what a plain list would.
+- With a monotone test, `last_passing` finds the last entry that passes, or none if none does.
+- The shared base is the deepest entry that all the stacks have.
+- A sweep keeps exactly the entries that the named handles reach. Each replacement is accepted and
+  reads what its handle did, and two replacements share just the entries that their handles shared.
+- Where b is the number of binary digits in n (20 for a million), `get` and `truncate` take at most
+  3b steps along links, and the walk behind `last_passing` runs its test at most 3b times.
+  `shared_base` takes at most 9b steps for each stack, with b taken from the store's size.
+
+The tests also check that calls return without a panic, that handles compare as described, and that
+a search passes on its test's failure. They run generated sequences of calls beside plain lists
+(tests/model.tests), and beside the code from before the tuning (tests/compare.tests). Entries past
+four billion are tested by lowering that threshold. Times and sizes in memory are only measured.
