@@ -1,8 +1,6 @@
 // Where the nodes' links and heights are kept. A walk spends most of its time waiting for memory,
 // so they're kept as small as they can be.
 
-import hint
-
 pub type Node = Size
 
 pub const root: Node = 0
@@ -44,7 +42,6 @@ pub fn LinkStore.is_narrow(self) -> Bool { @wide.is_empty() }
 // The test for a narrow node is free, because it takes the place of the index's guard.
 pub inline fn LinkStore.follow(self, node: Node, way: Way) -> Node {
   if node < @pairs.size { return @pairs[node][way] }
-  hint.cold_path()
   links = @wide[node - @pairs.size]
   if way == to_jump { links.jump } else { links.parent }
 }
@@ -55,7 +52,6 @@ pub inline fn LinkStore.jump(self, node: Node) -> Node { @follow(node, to_jump) 
 
 pub inline fn LinkStore.height(self, node: Node) -> Size {
   if node < @heights.size { return @heights[node] }
-  hint.cold_path()
   @wide[node - @heights.size].height
 }
 
@@ -70,7 +66,6 @@ pub inline fn LinkStore.push(edit self, links: Links) {
     @pairs.push([u32(links.parent), u32(links.jump)])
     @heights.push(u32(links.height))
   } else {
-    hint.cold_path()
     @wide.push(links)
   }
 }
@@ -80,7 +75,6 @@ pub inline fn LinkStore.set(edit self, node: Node, links: Links) {
     @pairs[node] = [u32(links.parent), u32(links.jump)]
     @heights[node] = u32(links.height)
   } else {
-    hint.cold_path()
     @wide[node - @pairs.size] = links
   }
 }
