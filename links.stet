@@ -14,6 +14,11 @@ pub const to_jump: Way = 1
 // A node's height is the number of entries in the stack that it tops.
 pub data Links { parent: Node, jump: Node, height: Size }
 
+// Whether a node may have these links. Both lead down, so every walk ends at the root.
+pub fn Links.suit(self, node: Node) -> Bool {
+  @jump <= @parent and (@parent < node or @parent == root) and @height <= node
+}
+
 // Neither a node's links nor its height can exceed its own number, so up to this many nodes can
 // keep them in u32s. Only tests choose a lower limit.
 pub const most_narrow_nodes = 1 << 32
@@ -22,16 +27,23 @@ pub type NarrowLimit = Int where 1 <= it <= most_narrow_nodes
 
 // The first nodes are narrow, and take 12 bytes each. Their heights are kept apart, since a walk
 // only needs the one that it starts from. Any nodes past the limit are in `wide`.
+//
+// Its rules are a `where` and not claims, since only a `where` can remove a guard.
 pub type LinkStore {
   narrow_limit: NarrowLimit,
   pairs: List<[u32; 2]>,
   heights: List<u32>,
   wide: List<Links>,
 }
-  claim @pairs.size == @heights.size and @pairs.size <= @narrow_limit
-  claim @wide.is_empty() or @pairs.size == @narrow_limit
+  where pairs.size == heights.size and pairs.size <= narrow_limit,
+    wide.is_empty() or pairs.size == narrow_limit,
+    every node, pair in pairs { pair[1] <= pair[0] and (pair[0] < node or pair[0] == root) },
+    every node, height in heights { height <= node },
+    every at, links in wide { links.suit(narrow_limit + at) }
 
 pub fn LinkStore.new(narrow_limit: NarrowLimit) -> LinkStore {
+  claim result.size() == 0
+
   LinkStore { narrow_limit, pairs: [], heights: [], wide: [] }
 }
 
@@ -41,6 +53,9 @@ pub fn LinkStore.is_narrow(self) -> Bool { @wide.is_empty() }
 
 // The test for a narrow node is free, because it takes the place of the index's guard.
 pub inline fn LinkStore.follow(self, node: Node, way: Way) -> Node {
+  claim node < @size() and (result < node or result == root)
+  claim result == if way == to_jump { @nodes()[node].jump } else { @nodes()[node].parent }
+
   if node < @pairs.size { return @pairs[node][way] }
   links = @wide[node - @pairs.size]
   if way == to_jump { links.jump } else { links.parent }
@@ -51,6 +66,9 @@ pub inline fn LinkStore.parent(self, node: Node) -> Node { @follow(node, to_pare
 pub inline fn LinkStore.jump(self, node: Node) -> Node { @follow(node, to_jump) }
 
 pub inline fn LinkStore.height(self, node: Node) -> Size {
+  claim node < @size() and result <= node
+  claim result == @nodes()[node].height
+
   if node < @heights.size { return @heights[node] }
   @wide[node - @heights.size].height
 }
@@ -62,6 +80,10 @@ pub inline fn LinkStore.prefetch_from(self, node: Node) {
 }
 
 pub inline fn LinkStore.push(edit self, links: Links) {
+  require links.suit(@size())
+  claim @size() == old @size() + 1
+  claim @nodes() == (old self).nodes() + [links]
+
   if @pairs.size < @narrow_limit {
     @pairs.push([u32(links.parent), u32(links.jump)])
     @heights.push(u32(links.height))
@@ -71,6 +93,10 @@ pub inline fn LinkStore.push(edit self, links: Links) {
 }
 
 pub inline fn LinkStore.set(edit self, node: Node, links: Links) {
+  require node < @size(), links.suit(node)
+  claim @size() == old @size()
+  claim @nodes() == (old self).nodes().with_item_at(node, links)
+
   if node < @pairs.size {
     @pairs[node] = [u32(links.parent), u32(links.jump)]
     @heights[node] = u32(links.height)
@@ -81,13 +107,34 @@ pub inline fn LinkStore.set(edit self, node: Node, links: Links) {
 
 // Keeps the first `size` nodes.
 pub fn LinkStore.truncate(edit self, size: Size) {
+  claim @size() == min(size, old @size())
+  claim @nodes() == (old self).nodes()[..@size()]
+
   @wide.truncate(max(size - @pairs.size, 0))
   @pairs.truncate(size)
   @heights.truncate(size)
 }
 
 pub fn LinkStore.shrink_to_fit(edit self) {
+  claim identical(self, old self)
+
   @pairs.shrink_to_fit()
   @heights.shrink_to_fit()
+
+  // allow(slow-guard): shrinking copies every node anyway, and few sweeps shrink.
   @wide.shrink_to_fit()
+}
+
+// The store as a plain list. Other modules' claims are about this, and not about how it's packed.
+pub spec fn LinkStore.nodes(self) -> [Links] {
+  opaque
+
+  claim result.size == @size()
+  claim every node, links in result { links.suit(node) }
+
+  range_list(0, @size()).map(node => if node < @pairs.size {
+    Links { parent: @pairs[node][0], jump: @pairs[node][1], height: @heights[node] }
+  } else {
+    @wide[node - @pairs.size]
+  })
 }

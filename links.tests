@@ -14,16 +14,6 @@ test "links read the same on either side of the narrow limit" {
   expect store.all() == any_links(10)
 }
 
-test "a narrow node holds any u32, and a wide one holds more" {
-  largest = most_narrow_nodes - 1
-  narrow = Links { parent: largest, jump: largest, height: largest }
-  wide = Links { parent: 1 << 40, jump: 1 << 39, height: 1 << 38 }
-  var store = LinkStore.new(1)
-  store.push(narrow)
-  store.push(wide)
-  expect store.all() == [narrow, wide]
-}
-
 test "nodes can be replaced and dropped on either side of the narrow limit" {
   var store = LinkStore.new(5), expected = any_links(10)
   for links in expected { store.push(links) }
