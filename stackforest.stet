@@ -306,8 +306,7 @@ pub fn Forest.sweep(edit self, keep: [Stack<T>]) -> List<Stack<T>> fails Unknown
   @retired_ids += @values.size
   @peak_count = max(@peak_count, @values.size)
   survivors = @tree.prune(edit tips)
-  edit values = @values
-  survivors.each_moved((from, to) => values.swap(from - 1, to - 1))
+  for (from, to) in survivors.moves() { @values.swap(from - 1, to - 1) }
   @values.truncate(survivors.count - 1)
   @release_spare_memory()
   tips.map(tip => @stack_at(tip))

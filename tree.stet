@@ -250,12 +250,11 @@ pub fn Tree.prune(edit self, edit tips: [Node]) -> Survivors {
 
   // A node keeps its height, so it keeps its jump. It only ever moves down, onto a node that has
   // been moved or dropped already.
-  edit links = @links
-  survivors.each_moved((from, to) => {
-    parent = survivors.new_number(links.parent(from))
-    jump = survivors.new_number(links.jump(from))
-    links.set(to, Links { parent, jump, height: links.height(from) })
-  })
+  for (from, to) in survivors.moves() {
+    parent = survivors.new_number(@links.parent(from))
+    jump = survivors.new_number(@links.jump(from))
+    @links.set(to, Links { parent, jump, height: @links.height(from) })
+  }
 
   @ordered_count = survivors.new_number(@ordered_count)
   @links.truncate(survivors.count)
