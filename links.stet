@@ -130,11 +130,16 @@ pub spec fn LinkStore.nodes(self) -> [Links] {
   opaque
 
   claim result.size == @size()
-  claim every node, links in result { links.suit(node) }
+  claim every node, links in result { links.lead_down(node) }
 
   range_list(0, @size()).map(node => if node < @pairs.size {
     Links { parent: @pairs[node][0], jump: @pairs[node][1], height: @heights[node] }
   } else {
     @wide[node - @pairs.size]
   })
+}
+
+// This is `suit` for proofs, whose numbers have no limit.
+pub spec fn Links.lead_down(self, node: Int) -> Bool {
+  @jump <= @parent and (@parent < node or @parent == root) and @height <= node
 }

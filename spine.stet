@@ -1,7 +1,8 @@
 // One path up from the root, which a sweep chooses to be shared by as many stacks as it can. Each
 // node knows how much of it is its own path too, so a read that low down needs no walk.
 
-import ./links { LinkStore, Node, root }
+import ./links { LinkStore, Links, Node, root }
+import ./paths { are_linked, is_trunk, path_in }
 
 // Until a sweep, both lists are empty.
 pub type Spine {
@@ -27,6 +28,10 @@ pub inline fn Spine.add_child(edit self, parent: Node) {
 // in the trunk, and goes on for as long as one child leads to at least half of the tips that its
 // parent does. A tree with wide nodes does without a spine.
 pub fn Spine.rebuild(edit self, links: LinkStore, floor: Node, trunk: Node, tips: [Node]) {
+  proved require are_linked(links.nodes()), is_trunk(links.nodes(), trunk), floor <= trunk
+  proved require @is_empty() or @starts_with_trunk(floor)
+  claim @fits(links.nodes(), trunk)
+
   if not links.is_narrow() {
     self = Spine.new()
     return
@@ -34,22 +39,25 @@ pub fn Spine.rebuild(edit self, links: LinkStore, floor: Node, trunk: Node, tips
 
   @nodes.truncate(floor + 1)
   @forks.truncate(@nodes.size)
-  for node in @nodes.size..=trunk {
+  for node in @nodes.size..trunk + 1 {
+    invariant @nodes.size == node and @forks.size == node and @starts_with_trunk(node - 1)
+
     @nodes.push(u32(node))
     @forks.push(u32(node))
   }
 
   // Each item from the trunk's top on first counts the tips that its node leads to.
   @forks.grow_to(links.size(), 0)
-  @forks[trunk] = 0
-  for tip in tips {
-    if tip > trunk { @forks[tip] = 1 }
-  }
-
-  for node in reverse trunk + 1..links.size() { @forks[links.parent(node)] += @forks[node] }
+  count_tips(links, trunk, tips, edit @forks)
 
   var top = trunk, top_count = Int(replace(edit @forks[trunk], u32(trunk)))
+  proof trunk_starts_spine(self, links.nodes(), trunk)
   for node in trunk + 1..links.size() {
+    invariant @forks.size == links.size() and @nodes.size > trunk and @nodes.last() == u32(top)
+    invariant top < node and links.nodes()[top].height == @nodes.size - 1
+    invariant @is_a_path(links.nodes(), node) and @has_forks(links.nodes(), node)
+
+    proof paths.links_of(links.nodes(), node)
     (parent, count) = (links.parent(node), Int(@forks[node]))
     if parent == top and 2 * count >= top_count {
       (top, top_count) = (node, count)
@@ -61,28 +69,111 @@ pub fn Spine.rebuild(edit self, links: LinkStore, floor: Node, trunk: Node, tips
   }
 }
 
+// Sets each count from the trunk's top on to the number of tips that its node leads to.
+inline fn count_tips(links: LinkStore, trunk: Node, tips: [Node], edit counts: [u32]) {
+  proved require is_trunk(links.nodes(), trunk), counts.size == links.size()
+  claim counts[..trunk] == (old counts)[..trunk]
+
+  counts[trunk] = 0
+  for tip in tips {
+    invariant every node in 0..trunk { counts[node] == (old counts)[node] }
+
+    if tip > trunk { counts[tip] = 1 }
+  }
+
+  for node in reverse trunk + 1..links.size() {
+    invariant every low in 0..trunk { counts[low] == (old counts)[low] }
+
+    counts[links.parent(node)] += counts[node]
+  }
+}
+
 pub fn Spine.shrink_to_fit(edit self) {
+  claim identical(self, old self)
+
   @nodes.shrink_to_fit()
   @forks.shrink_to_fit()
 }
 
 // Whether the spine is empty, or else takes in the trunk and is right about every node's path.
-pub spec fn Spine.fits(self, links: LinkStore, trunk: Node) -> Bool {
-  if @nodes.is_empty() { return @forks.is_empty() }
-  @forks.size == links.size() and @nodes.size > trunk and @is_a_path(links) and @has_forks(links)
+pub spec fn Spine.fits(self, tree: [Links], trunk: Int) -> Bool {
+  @is_empty()
+    or (@forks.size == tree.size
+      and @nodes.size > trunk
+      and @is_a_path(tree, tree.size)
+      and @has_forks(tree, tree.size))
 }
 
-spec fn Spine.is_a_path(self, links: LinkStore) -> Bool {
-  every height, node in @nodes {
-    node < links.size()
-      and if height == 0 { node == root } else { links.parent(node) == @nodes[height - 1] }
+pub spec fn Spine.is_empty(self) -> Bool { @nodes.is_empty() and @forks.is_empty() }
+
+pub spec fn Spine.starts_with_trunk(self, top: Int) -> Bool {
+  top < @nodes.size
+    and top < @forks.size
+    and every node in 0..top + 1 { @nodes[node] == node and @forks[node] == node }
+}
+
+// Whether it's a path up from the root, through nodes that are before `end`.
+spec fn Spine.is_a_path(self, tree: [Links], end: Int) -> Bool {
+  end <= tree.size and every height, node in @nodes {
+    node < end
+      and if height == 0 {
+        node == root
+      } else {
+        node != root and tree[node].parent == @nodes[height - 1]
+      }
   }
 }
 
-spec fn Spine.has_forks(self, links: LinkStore) -> Bool {
-  every node, fork in @forks {
-    (height, parent) = (links.height(node), links.parent(node))
+// Whether the nodes before `end` know where they leave it.
+spec fn Spine.has_forks(self, tree: [Links], end: Int) -> Bool {
+  end <= tree.size and end <= @forks.size and every node in 0..end {
+    (height, parent) = (tree[node].height, tree[node].parent)
     is_on_path = height < @nodes.size and @nodes[height] == node
-    parent < @forks.size and fork == if is_on_path { height } else { @forks[parent] }
+    parent < end and @forks[node] == if is_on_path { height } else { @forks[parent] }
   }
+}
+
+proof fn trunk_starts_spine(spine: Spine, tree: [Links], trunk: Int) {
+  require are_linked(tree), is_trunk(tree, trunk), spine.starts_with_trunk(trunk)
+  claim spine.nodes.size > trunk + 1 or spine.is_a_path(tree, trunk + 1)
+  claim spine.has_forks(tree, trunk + 1) and tree[trunk].height == trunk
+
+  prove every node in 0..trunk + 1 { tree[node].height == node } by {
+    paths.height_on_trunk(tree, trunk, node)
+  }
+}
+
+pub proof fn spine_starts_with_trunk(spine: Spine, tree: [Links], trunk: Int, top: Int) {
+  require are_linked(tree), is_trunk(tree, trunk), spine.fits(tree, trunk), 0 <= top <= trunk
+  decreases top
+  claim spine.is_empty() or spine.starts_with_trunk(top)
+
+  if not spine.is_empty() {
+    if top > 0 { spine_starts_with_trunk(spine, tree, trunk, top - 1) }
+    paths.height_on_trunk(tree, trunk, top)
+    prove spine.nodes[top] == top by {
+      height_on_spine(spine, tree, top)
+      paths.height_on_trunk(tree, trunk, spine.nodes[top])
+    }
+  }
+}
+
+proof fn height_on_spine(spine: Spine, tree: [Links], height: Int) {
+  require are_linked(tree), spine.is_a_path(tree, tree.size), 0 <= height < spine.nodes.size
+  decreases height
+  claim tree[spine.nodes[height]].height == height
+
+  paths.links_of(tree, spine.nodes[height])
+  if height > 0 { height_on_spine(spine, tree, height - 1) }
+}
+
+pub proof fn child_fits(before: Spine, after: Spine, tree: [Links], links: Links, trunk: Int) {
+  require before.fits(tree, trunk), links.parent < tree.size, after.has_added(before, links.parent)
+  claim after.fits(tree + [links], trunk)
+}
+
+pub spec fn Spine.has_added(self, before: Spine, parent: Int) -> Bool {
+  @nodes == before.nodes
+    and @forks
+      == if before.forks.get(parent) is some(fork) { before.forks + [fork] } else { before.forks }
 }

@@ -267,6 +267,8 @@ pub spec fn Survivors.kept_below(self, node: Int) -> Int {
   if node <= @floor { node } else { @floor + set_below(bits_of(@blocks), node - @floor) }
 }
 
+pub spec fn Survivors.renumbered(self, path: [Int]) -> [Int] { path.map(node => @kept_below(node)) }
+
 // The survivor that gets this new number.
 pub spec fn Survivors.old_number(self, number: Int) -> Int {
   opaque

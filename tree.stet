@@ -9,13 +9,16 @@
 //
 // A walk takes the jump unless that goes too far, and so needs a logarithmic number of steps.
 
+part proofs/tree
+
 import ./links {
   LinkStore, Links, NarrowLimit, Node, Way, most_narrow_nodes, root, to_jump, to_parent,
 }
+import ./paths { are_linked, is_depth_first, is_on_way, is_trunk, path_in }
 import ./route { Route }
 import ./skew
 import ./spine { Spine }
-import ./survivors { Survivors }
+import ./survivors { Survivors, count_is_of_survivors, numbers_keep_order }
 
 // A jump of rank r has the length 2^r - 1.
 type Rank = u8 where it <= 56
@@ -34,18 +37,12 @@ pub type Tree {
   // of each is on the way to the root from the node before it.
   pub readonly ordered_count: Size,
 }
-  tested claim @links.size() > 0
-  tested claim every node in 0..@links.size() { is_linked(@links, node) }
-  tested claim every node in 0..@links.size() { @links.height(node) < @ranks.size }
+  claim are_linked(@links.nodes())
+  claim every links in @links.nodes() { links.height < @ranks.size }
   claim every height, rank in @ranks { height - length_of(rank) == skew.landing(height) }
-  tested claim @trunk < @links.size() and every node in 1..@links.size() {
-    if node <= @trunk { @links.parent(node) == node - 1 } else { @links.parent(node) >= @trunk }
-  }
-
-  tested claim @spine.fits(@links, @trunk)
-  tested claim 0 < @ordered_count <= @links.size() and every node in 1..@ordered_count {
-    path_in(@links, @links.parent(node)).is_prefix_of(path_in(@links, node - 1))
-  }
+  claim is_trunk(@links.nodes(), @trunk)
+  claim @spine.fits(@links.nodes(), @trunk)
+  claim is_depth_first(@links.nodes(), @ordered_count)
 
 pub fn Tree.new(narrow_limit: NarrowLimit = most_narrow_nodes) -> Tree {
   claim result.size() == 1
@@ -72,7 +69,7 @@ pub fn Tree.size(self) -> Size { @links.size() }
 
 pub inline fn Tree.height(self, node: Node) -> Size {
   require node < @size()
-  tested claim result == @path(node).size
+  claim result == @path(node).size
 
   @links.height(node)
 }
@@ -80,7 +77,7 @@ pub inline fn Tree.height(self, node: Node) -> Size {
 // The root is its own parent.
 pub inline fn Tree.parent(self, node: Node) -> Node {
   require node < @size()
-  tested claim if node != root { result < node and @path(node) == @path(result) + [node] }
+  claim if node != root { result < node and @path(node) == @path(result) + [node] }
 
   @links.parent(node)
 }
@@ -92,18 +89,23 @@ pub inline fn Tree.add_child(edit self, parent: Node) -> Node {
   claim every node in 0..result { @path(node) == (old self).path(node) }
 
   node = @size()
-  height = @links.height(parent) + 1
-  if height == @ranks.size { @ranks.push(next_rank(@ranks)) }
+  spec before = @links.nodes()
 
   // This passes each node once at most, so it takes amortized constant time.
   is_in_order = @ordered_count == node and @ancestor_up_to(node - 1, parent) == parent
 
+  height = @links.height(parent) + 1
+  if height == @ranks.size { @ranks.push(next_rank(@ranks)) }
+
   // A jump either goes to the parent, or spans the two jumps that lead down from there.
   jump = if @ranks[height] == 1 { parent } else { @links.jump(@links.jump(parent)) }
+  proof child_is_linked(before, Links { parent, jump, height })
   @links.push(Links { parent, jump, height })
   @trunk = min(@trunk, parent)
   @spine.add_child(parent)
   if is_in_order { @ordered_count += 1 }
+  proof push_keeps_order(before, Links { parent, jump, height }, @ordered_count)
+  proof spine.child_fits(old @spine, @spine, before, Links { parent, jump, height }, @trunk)
   node
 }
 
@@ -155,13 +157,19 @@ pub inline fn Tree.unbroken_length(self, node: Node, height: Size) -> Size? {
 // Returns the highest node on the way from `start` to the root whose number is at most `limit`.
 pub inline fn Tree.ancestor_up_to(self, start: Node, limit: Node) -> Node {
   require start < @size()
-  tested claim result <= limit and @path(result).is_prefix_of(@path(start))
-  tested claim every node in @path(start)[@path(result).size..] { node > limit }
+  claim result <= limit and result <= start and @path(result).is_prefix_of(@path(start))
+  claim every node in @path(start)[@path(result).size..] { node > limit }
   tested claim Tree.step.calls.size <= 3 * skew.binary_digits(@height(start))
 
   var node = start
   @links.prefetch_from(node)
   while node > limit {
+    invariant node <= start and @path(node).is_prefix_of(@path(start))
+    invariant every passed in @path(start)[@path(node).size..] { passed > limit }
+    decreases node
+
+    proof paths.links_of(@links.nodes(), node)
+    proof paths.path_rises_from(@links.nodes(), @links.nodes()[node].jump, node)
     if @links.jump(node) >= limit {
       node = @step(node, to_jump)
       @links.prefetch_from(node)
@@ -237,37 +245,87 @@ pub fn Tree.common_ancestor(self, first: Node, second: Node) -> Node {
 // afresh, in the same order. It replaces each tip by its new number.
 pub fn Tree.prune(edit self, edit tips: [Node]) -> Survivors {
   require every tip in tips { tip < @size() }
-  claim @size() == min(old @size(), result.count)
-  tested claim @size()
-    == 1 + range_list(1, old @size()).count(node => (old self).leads_to(old tips, node))
-  tested claim every at, tip in old tips {
-    tips[at] == result.new_number(tip)
-      and @path(tips[at]) == (old self).path(tip).map(node => Int(result.new_number(node)))
+  claim result.end == old @size() and result.count == @size()
+  claim every node in 1..result.end { result.has(node) == (old self).leads_to(old tips, node) }
+  claim @size() == 1 + range_list(1, old @size()).count(node => (old self).leads_to(old tips, node))
+  claim every at, tip in old tips {
+    tips[at] < @size() and @path(tips[at]) == result.renumbered((old self).path(tip))
   }
 
+  spec before = @links.nodes()
   floor = min(@trunk, tips.min() else root)
+  proof spine.spine_starts_with_trunk(@spine, before, @trunk, floor)
+  prove is_trunk(before, floor)
   survivors = Survivors.find(@links, tips, floor)
+  move_down(edit @links, survivors)
 
-  // A node keeps its height, so it keeps its jump. It only ever moves down, onto a node that has
-  // been moved or dropped already.
-  for (from, to) in survivors.moves() {
-    parent = survivors.new_number(@links.parent(from))
-    jump = survivors.new_number(@links.jump(from))
-    @links.set(to, Links { parent, jump, height: @links.height(from) })
-  }
+  spec after = @links.nodes()
+  proof copy_is_linked(before, after, survivors)
+  proof copy_keeps_heights(before, after, survivors, @ranks.size)
+  proof copy_keeps_trunk(before, after, survivors, floor)
+  proof copy_keeps_order(before, after, survivors, @ordered_count)
+  proof copy_keeps_tips(before, after, survivors, tips)
+  proof count_is_of_survivors(survivors)
+  proof count_same(
+    range_list(1, survivors.end),
+    node => survivors.has(node),
+    node => (old self).leads_to(old tips, node),
+  )
 
   @ordered_count = survivors.new_number(@ordered_count)
-  @links.truncate(survivors.count)
   @trunk = lowest_fork(@links, floor)
-  for edit tip in tips { tip = survivors.new_number(tip) }
+  renumber(edit tips, survivors)
   @spine.rebuild(@links, floor, @trunk, tips)
   survivors
 }
 
+// A node keeps its height, so it keeps its jump. It only ever moves down, onto a node that has been
+// moved or dropped already.
+fn move_down(edit links: LinkStore, survivors: Survivors) {
+  proved require can_prune(links.nodes(), survivors)
+  spec before = (old links).nodes()
+  claim is_copy(before, links.nodes(), survivors)
+
+  proof numbers_keep_order(survivors)
+  for (from, to) in survivors.moves() {
+    invariant identical(_rest.survivors, survivors) and links.size() == before.size
+    invariant every node in 0..before.size {
+      if survivors.has(node) {
+        if survivors.kept_below(node) < _rest.to {
+          is_renumbered(before[node], links.nodes()[survivors.kept_below(node)], survivors)
+        } else {
+          links.nodes()[node] == before[node]
+        }
+      }
+    }
+
+    parent = survivors.new_number(links.parent(from))
+    jump = survivors.new_number(links.jump(from))
+    links.set(to, Links { parent, jump, height: links.height(from) })
+  }
+
+  links.truncate(survivors.count)
+}
+
+fn renumber(edit tips: [Node], survivors: Survivors) {
+  proved require every tip in tips { tip < survivors.end }
+  claim every at, tip in old tips { tips[at] == survivors.kept_below(tip) }
+
+  for edit tip in tips { tip = survivors.new_number(tip) }
+}
+
 // Returns the lowest node from `floor` up that has several children, or else the last node.
 fn lowest_fork(links: LinkStore, floor: Node) -> Node {
+  proved require is_trunk(links.nodes(), floor)
+  claim result >= floor and is_trunk(links.nodes(), result)
+
   var lowest = links.size() - 1
   for node in floor + 1..links.size() {
+    invariant floor <= lowest < links.size()
+    invariant every done in floor + 1..node {
+      links.nodes()[done].parent == done - 1 or links.nodes()[done].parent >= lowest
+    }
+
     parent = links.parent(node)
     if parent != node - 1 { lowest = min(lowest, parent) }
   }
@@ -277,6 +335,9 @@ fn lowest_fork(links: LinkStore, floor: Node) -> Node {
 
 // Gives back the memory that only removed nodes needed.
 pub fn Tree.shrink_to_fit(edit self) {
+  claim @size() == old @size()
+  claim every node: Node { @path(node) == (old self).path(node) }
+
   @links.shrink_to_fit()
   @spine.shrink_to_fit()
   @ranks.truncate(@links.size())  // No height is as great as the number of nodes.
@@ -286,31 +347,9 @@ pub fn Tree.shrink_to_fit(edit self) {
 // The claims above are written in terms of these definitions.
 
 // The nodes on the way up from the root to a node, without the root. It ignores the jumps.
-pub spec fn Tree.path(self, node: Int) -> [Int] { path_in(@links, node) }
-
-spec fn path_in(links: LinkStore, node: Int) -> [Int] {
-  decreases node
-  claim result.size <= max(node, 0)
-  claim every member in result { 0 < member <= node and member < links.size() }
-
-  if 0 < node < links.size() and links.parent(node) < node {
-    path_in(links, links.parent(node)) + [node]
-  } else {
-    []
-  }
-}
+pub spec fn Tree.path(self, node: Int) -> [Int] { path_in(@links.nodes(), node) }
 
 // Whether a node is on the path to any of `tips`.
 pub spec fn Tree.leads_to(self, tips: [Node], node: Int) -> Bool {
-  any tip in tips { @path(tip).has(node) }
-}
-
-// A node's height is right, and its jump lands on its own path, where the pattern says.
-spec fn is_linked(links: LinkStore, node: Int) -> Bool {
-  require 0 <= node < links.size()
-
-  (parent, jump, path) = (links.parent(node), links.jump(node), path_in(links, node))
-  (if node == root { parent == root and jump == root } else { jump <= parent < node })
-    and links.height(node) == path.size
-    and path_in(links, jump) == path[..skew.landing(path.size)]
+  paths.leads_to(@links.nodes(), tips, node)
 }

@@ -1,0 +1,218 @@
+// Lemmas on how a push and a sweep keep the tree's claims.
+
+part of tree
+
+proof fn child_is_linked(nodes: [Links], links: Links) {
+  require are_linked(nodes), links.parent < nodes.size
+  require links.height == nodes[links.parent].height + 1
+  require links.jump
+    == if skew.landing(links.height) == links.height - 1 {
+      links.parent
+    } else {
+      nodes.get(nodes[links.parent].jump)?.jump else root
+    }
+
+  claim links.lead_down(nodes.size) and are_linked(nodes + [links])
+  claim path_in(nodes + [links], nodes.size) == path_in(nodes, links.parent) + [nodes.size]
+  claim every node in 0..nodes.size { path_in(nodes + [links], node) == path_in(nodes, node) }
+
+  prove every node in 0..nodes.size { path_in(nodes + [links], node) == path_in(nodes, node) } by {
+    paths.paths_outlast_push(nodes, links, node)
+  }
+
+  paths.links_of(nodes, links.parent)
+  paths.links_of(nodes, nodes[links.parent].jump)
+  prove path_in(nodes, links.jump) == path_in(nodes, links.parent)[..skew.landing(links.height)]
+}
+
+proof fn push_keeps_order(nodes: [Links], links: Links, end: Int) {
+  require are_linked(nodes), is_depth_first(nodes, min(end, nodes.size)), links.parent < nodes.size
+  require end <= nodes.size
+    or (end == nodes.size + 1 and is_on_way(nodes, links.parent, nodes.size - 1))
+  claim is_depth_first(nodes + [links], end)
+
+  prove every node in 0..nodes.size { path_in(nodes + [links], node) == path_in(nodes, node) } by {
+    paths.paths_outlast_push(nodes, links, node)
+  }
+}
+
+// Whether each survivor's parent survives too.
+spec fn can_prune(nodes: [Links], survivors: Survivors) -> Bool {
+  are_linked(nodes) and survivors.end == nodes.size and every node in 0..nodes.size {
+    if survivors.has(node) { survivors.has(nodes[node].parent) }
+  }
+}
+
+spec fn is_renumbered(before: Links, after: Links, survivors: Survivors) -> Bool {
+  after.parent == survivors.kept_below(before.parent)
+    and after.jump == survivors.kept_below(before.jump)
+    and after.height == before.height
+}
+
+// Whether `after` has just the survivors, each at its new number and with its links renumbered.
+spec fn is_copy(before: [Links], after: [Links], survivors: Survivors) -> Bool {
+  can_prune(before, survivors) and after.size == survivors.count and every node in 0..before.size {
+    if survivors.has(node) {
+      0 <= survivors.kept_below(node) < after.size
+        and is_renumbered(before[node], after[survivors.kept_below(node)], survivors)
+    }
+  }
+}
+
+proof fn path_survives(nodes: [Links], survivors: Survivors, node: Int) {
+  require can_prune(nodes, survivors), 0 <= node < nodes.size, survivors.has(node)
+  decreases node
+  claim every member in path_in(nodes, node) { survivors.has(member) }
+  claim nodes[node].height <= survivors.kept_below(node)
+
+  paths.links_of(nodes, node)
+  numbers_keep_order(survivors)
+  if node != root { path_survives(nodes, survivors, nodes[node].parent) }
+}
+
+proof fn links_survive(nodes: [Links], survivors: Survivors, node: Int) {
+  require can_prune(nodes, survivors), 0 <= node < nodes.size, survivors.has(node)
+
+  spec links = nodes[node]
+  claim survivors.has(links.jump) and links.height <= survivors.kept_below(node)
+  claim survivors.kept_below(links.jump) <= survivors.kept_below(links.parent)
+  claim node == root or survivors.kept_below(links.parent) < survivors.kept_below(node)
+
+  paths.links_of(nodes, node)
+  paths.path_ends_at_node(nodes, links.jump)
+  path_survives(nodes, survivors, node)
+  numbers_keep_order(survivors)
+}
+
+proof fn copy_keeps_path(before: [Links], after: [Links], survivors: Survivors, node: Int) {
+  require is_copy(before, after, survivors), 0 <= node < before.size, survivors.has(node)
+  decreases node
+  claim path_in(after, survivors.kept_below(node)) == survivors.renumbered(path_in(before, node))
+
+  paths.links_of(before, node)
+  links_survive(before, survivors, node)
+  if node != root {
+    copy_keeps_path(before, after, survivors, before[node].parent)
+  }
+}
+
+proof fn copy_keeps_tips(before: [Links], after: [Links], survivors: Survivors, tips: [Node]) {
+  require is_copy(before, after, survivors)
+  require every tip in tips { tip < before.size and survivors.has(tip) }
+  claim every tip in tips {
+    survivors.kept_below(tip) < after.size
+      and path_in(after, survivors.kept_below(tip)) == survivors.renumbered(path_in(before, tip))
+  } by {
+    copy_keeps_path(before, after, survivors, tip)
+  }
+}
+
+// Each node of the copy comes from a survivor, and the node before it from the survivor before
+// that.
+proof fn source_of(before: [Links], after: [Links], survivors: Survivors, number: Int) {
+  require is_copy(before, after, survivors), 0 <= number < after.size
+
+  spec node = survivors.old_number(number)
+  claim 0 <= node < before.size and survivors.has(node) and survivors.kept_below(node) == number
+  claim is_renumbered(before[node], after[number], survivors)
+
+  numbers_keep_order(survivors)
+}
+
+proof fn copied_node_is_linked(before: [Links], after: [Links], survivors: Survivors, number: Int) {
+  require is_copy(before, after, survivors), 0 <= number < after.size
+
+  spec path = path_in(after, number)
+  claim after[number].lead_down(number) and after[number].height == path.size
+  claim path_in(after, after[number].jump) == path[..skew.landing(path.size)]
+
+  node = survivors.old_number(number)
+  source_of(before, after, survivors, number)
+  paths.links_of(before, node)
+  links_survive(before, survivors, node)
+  copy_keeps_path(before, after, survivors, node)
+  copy_keeps_path(before, after, survivors, before[node].jump)
+}
+
+proof fn copy_is_linked(before: [Links], after: [Links], survivors: Survivors) {
+  require is_copy(before, after, survivors)
+  claim are_linked(after)
+
+  prove after.size > 0 by { numbers_keep_order(survivors) }
+  prove every number, links in after {
+    path = path_in(after, number)
+    links.lead_down(number)
+      and links.height == path.size
+      and path_in(after, links.jump) == path[..skew.landing(path.size)]
+  } by {
+    copied_node_is_linked(before, after, survivors, number)
+  }
+}
+
+proof fn copy_keeps_heights(before: [Links], after: [Links], survivors: Survivors, limit: Int) {
+  require is_copy(before, after, survivors), every links in before { links.height < limit }
+  claim every number, links in after { links.height < limit } by {
+    source_of(before, after, survivors, number)
+  }
+}
+
+proof fn trunk_keeps_numbers(survivors: Survivors, top: Int) {
+  require 0 <= top < survivors.end, every node in 0..=top { survivors.has(node) }
+  decreases top
+  claim every node in 0..=top { survivors.kept_below(node) == node }
+
+  numbers_keep_order(survivors)
+  if top > 0 { trunk_keeps_numbers(survivors, top - 1) }
+}
+
+proof fn copy_keeps_trunk(before: [Links], after: [Links], survivors: Survivors, top: Int) {
+  require is_copy(before, after, survivors), is_trunk(before, top)
+  require every node in 0..=top { survivors.has(node) }
+  claim is_trunk(after, top)
+
+  trunk_keeps_numbers(survivors, top)
+  numbers_keep_order(survivors)
+  prove every number in 1..after.size {
+    if number <= top {
+      after[number].parent == number - 1
+    } else {
+      top <= after[number].parent < number
+    }
+  } by {
+    source_of(before, after, survivors, number)
+  }
+}
+
+proof fn copied_node_is_in_order(
+  before: [Links],
+  after: [Links],
+  survivors: Survivors,
+  end: Int,
+  number: Int,
+) {
+  require is_copy(before, after, survivors), is_depth_first(before, end)
+  require 0 < number < after.size, number < survivors.kept_below(end)
+  claim is_on_way(after, after[number].parent, number - 1)
+
+  (node, previous) = (survivors.old_number(number), survivors.old_number(number - 1))
+  source_of(before, after, survivors, number)
+  source_of(before, after, survivors, number - 1)
+  parent = before[node].parent
+  paths.links_of(before, node)
+  prove parent <= previous < node < end by { numbers_keep_order(survivors) }
+  paths.between_is_above(before, end, parent, previous, node)
+  copy_keeps_path(before, after, survivors, parent)
+  copy_keeps_path(before, after, survivors, previous)
+}
+
+proof fn copy_keeps_order(before: [Links], after: [Links], survivors: Survivors, end: Int) {
+  require is_copy(before, after, survivors), is_depth_first(before, end)
+  claim is_depth_first(after, survivors.kept_below(end))
+
+  prove 0 < survivors.kept_below(end) <= after.size by { numbers_keep_order(survivors) }
+  prove every number in 1..survivors.kept_below(end) {
+    is_on_way(after, after[number].parent, number - 1)
+  } by {
+    copied_node_is_in_order(before, after, survivors, end, number)
+  }
+}
