@@ -145,3 +145,31 @@ pub proof fn path_rises_from(nodes: [Links], low: Int, high: Int) {
     path_ends_at_node(nodes, low)
   }
 }
+
+// If a jump passes over as many numbers as heights, then the nodes on its way are numbered in a
+// row.
+pub proof fn count_down_jump(nodes: [Links], node: Int, distance: Int) {
+  require are_linked(nodes), 0 <= node < nodes.size
+  require 0 <= distance <= node - nodes[node].jump
+  require node - nodes[node].jump == skew.jump_length(path_in(nodes, node).size)
+  claim path_in(nodes, node)
+    == path_in(nodes, node - distance) + range_list(node - distance + 1, node + 1)
+
+  links_of(nodes, node)
+  count_down(nodes, nodes[node].jump, node, distance)
+}
+
+proof fn count_down(nodes: [Links], low: Int, high: Int, distance: Int) {
+  require are_linked(nodes), 0 <= low, high < nodes.size, 0 <= distance <= high - low
+  require is_on_way(nodes, low, high), high - low == nodes[high].height - nodes[low].height
+  decreases distance
+  claim path_in(nodes, high)
+    == path_in(nodes, high - distance) + range_list(high - distance + 1, high + 1)
+
+  if distance > 0 {
+    links_of(nodes, high)
+    links_of(nodes, low)
+    path_rises_from(nodes, low, nodes[high].parent)
+    count_down(nodes, low, high - 1, distance - 1)
+  }
+}

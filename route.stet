@@ -13,8 +13,9 @@ pub const longest_jump = 255
 // that jump and one more of the same length.
 pub inline fn Route.find(length: Size, distance: Size) -> Route {
   require length <= longest_jump, distance <= 2 * length
+  claim if is_jump_length(length) { result.leads(length, distance) }
 
-  routes[2 * length + distance]
+  known.routes[2 * length + distance]
 }
 
 pub inline fn Route.is_done(self) -> Bool { @bits <= 1 }
@@ -26,24 +27,69 @@ pub inline fn Route.next(edit self) -> Way {
 }
 
 // A jump's length is one less than a power of two, so each length has a stretch of its own.
-const routes: List<Route> = List.filled_by(4 * longest_jump + 1, at => {
-  length = (1 << ((at + 2).bit_width() - 2)) - 1
-  work_out(length, min(at - 2 * length, 2 * length))
-})
-
-fn work_out(first_length: Size, whole_distance: Size) -> Route {
-  var length = first_length, distance = whole_distance, bits = 0, count = 0
-  while distance > 0 {
-    if 0 < length <= distance {
-      bits |= 1 << count
-      distance -= length
-    } else {
-      length /= 2
-      distance -= 1
+type RouteTable { routes: List<Route> } where routes.size == 4 * longest_jump + 1
+  claim every length in 0..longest_jump + 1 {
+    every distance in 0..2 * length + 1 {
+      not is_jump_length(length) or @routes[2 * length + distance].leads(length, distance)
     }
-
-    count += 1
   }
 
-  Route { bits: u16(bits | (1 << count)) }
+const known: RouteTable = RouteTable.new()
+
+fn RouteTable.new() -> RouteTable {
+  var routes = List<Route>()
+  for at in 0..4 * longest_jump + 1 {
+    invariant routes.size == at
+    invariant every length in 0..longest_jump + 1 {
+      every distance in 0..min(2 * length + 1, at - 2 * length) {
+        not is_jump_length(length) or routes[2 * length + distance].leads(length, distance)
+      }
+    }
+
+    length = length_at(at)
+    routes.push(work_out(length, min(at - 2 * length, 2 * length)))
+  }
+
+  RouteTable { routes }
+}
+
+// The length whose stretch of the table has this place in it.
+fn length_at(at: Size) -> Size {
+  require at <= 4 * longest_jump
+  claim is_jump_length(result) and 2 * result <= at <= 4 * result + 1
+
+  (1 << ((at + 2).bit_width() - 2)) - 1
+}
+
+// The build runs this, so it would stop if a route didn't fit.
+fn work_out(length: Size, distance: Size) -> Route {
+  decreases distance
+  claim if distance <= 2 * length and is_jump_length(length) { result.leads(length, distance) }
+
+  if distance == 0 { return Route { bits: 1 } }
+  fits = 0 < length <= distance
+  rest = if fits { work_out(length, distance - length) } else { work_out(length / 2, distance - 1) }
+  Route { bits: u16.of(2 * Int(rest.bits) + Int(fits)) else panic("a route is too long") }
+}
+
+// Whether a number is one less than a power of two, up to the longest jump.
+pub spec fn is_jump_length(length: Int) -> Bool {
+  length is 0 | 1 | 3 | 7 | 15 | 31 | 63 | 127 | 255
+}
+
+// Whether the route takes each jump that isn't too long, and ends after just this distance.
+pub spec fn Route.leads(self, length: Int, distance: Int) -> Bool {
+  bits_lead(@bits, length, distance)
+}
+
+spec fn bits_lead(bits: Int, length: Int, distance: Int) -> Bool {
+  decreases bits
+
+  if bits <= 1 { return bits == 1 and distance == 0 }
+  distance > 0
+    and if length <= distance {
+      bits % 2 == 1 and bits_lead(bits / 2, length, distance - length)
+    } else {
+      bits % 2 == 0 and bits_lead(bits / 2, length / 2, distance - 1)
+    }
 }

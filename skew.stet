@@ -12,6 +12,28 @@ pub spec fn landing(height: Int) -> Int {
   if parent - first == first - second { second } else { parent }
 }
 
+pub spec fn jump_length(height: Int) -> Int { height - landing(height) }
+
+// Whether a walk is on its last stretch. The jump from its height has this length, and what's left
+// is within that jump, or within that and a second one of the same length.
+pub spec fn is_closing_in(height: Int, length: Int, distance: Int) -> Bool {
+  0 <= distance <= height
+    and (distance == 0
+      or (jump_length(height) == length
+        and distance <= 2 * length
+        and (distance <= length or jump_length(height - length) == length)))
+}
+
+// A jump that passes over its parent spans two that are half as long.
+pub proof fn keeps_closing_in(height: Int, length: Int, distance: Int) {
+  require is_closing_in(height, length, distance), distance > 0
+  claim if length <= distance {
+    length > 0 and is_closing_in(height - length, length, distance - length)
+  } else {
+    is_closing_in(height - 1, length / 2, distance - 1)
+  }
+}
+
 // The most steps that a walk down from `height` can take, if it's known not to go below `floor`.
 // It tries the jump if that's above the floor, and otherwise the parent. Then it either goes on
 // from there, or has learned of a higher floor.
@@ -52,7 +74,7 @@ pub proof fn parent_is_progress(height: Int, floor: Int) {
 }
 
 // A jump of rank r has the length 2^r - 1.
-spec fn rank(height: Int) -> Int { binary_digits(height - landing(height)) }
+spec fn rank(height: Int) -> Int { binary_digits(jump_length(height)) }
 
 spec fn length_of_rank(r: Int) -> Int {
   decreases r

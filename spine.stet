@@ -177,3 +177,28 @@ pub spec fn Spine.has_added(self, before: Spine, parent: Int) -> Bool {
     and @forks
       == if before.forks.get(parent) is some(fork) { before.forks + [fork] } else { before.forks }
 }
+
+// Up to its fork, a node's path is the spine's.
+pub proof fn spine_is_on_way(spine: Spine, tree: [Links], trunk: Int, start: Node, height: Size) {
+  require are_linked(tree), spine.fits(tree, trunk), trunk >= 0, start < tree.size
+  decreases start
+  claim spine.is_right_about(tree, start, height)
+
+  if not spine.is_empty() {
+    paths.links_of(tree, start)
+    if start != root {
+      spine_is_on_way(spine, tree, trunk, tree[start].parent, height)
+    }
+  }
+}
+
+pub spec fn Spine.is_right_about(self, tree: [Links], start: Int, height: Size) -> Bool {
+  if @forks.get(start) is some(fork) and height <= fork {
+    height < @nodes.size
+      and @nodes[height] <= start
+      and height <= path_in(tree, start).size
+      and path_in(tree, @nodes[height]) == path_in(tree, start)[..height]
+  } else {
+    true
+  }
+}

@@ -95,7 +95,7 @@ pub inline fn Forest.push(edit self, stack: Stack<T>, take value: T) -> Stack<T>
 // The number of entries in a stack.
 pub fn Forest.size(self, stack: Stack<T>) -> Size fails UnknownStack {
   claim fails == not @has(stack)
-  tested claim if succeeds { result == @contents(stack).size }
+  claim if succeeds { result == @contents(stack).size }
 
   @tree.height(@node_of(stack))
 }
@@ -103,7 +103,7 @@ pub fn Forest.size(self, stack: Stack<T>) -> Size fails UnknownStack {
 // Returns the value that was pushed last, or none if the stack is empty.
 pub fn Forest.top(self, stack: Stack<T>) -> read T? fails UnknownStack {
   claim fails == not @has(stack)
-  tested claim if succeeds { identical(result, @contents(stack).last()) }
+  claim if succeeds { identical(result, @contents(stack).last()) }
 
   node = @node_of(stack)
   if node == root { none } else { @values[node - 1] }
@@ -112,10 +112,8 @@ pub fn Forest.top(self, stack: Stack<T>) -> read T? fails UnknownStack {
 // Returns the stack without its top entry, or none if it's empty.
 pub fn Forest.pop(self, stack: Stack<T>) -> Stack<T>? fails UnknownStack {
   claim fails == not @has(stack)
-  tested claim if succeeds { (result is none) == @contents(stack).is_empty() }
-  tested claim if succeeds and result is some(rest) {
-    @is_cut_to(stack, @contents(stack).size - 1, rest)
-  }
+  claim if succeeds { (result is none) == @contents(stack).is_empty() }
+  claim if succeeds and result is some(rest) { @is_cut_to(stack, @contents(stack).size - 1, rest) }
 
   node = @node_of(stack)
   if node == root { none } else { @stack_at(@tree.parent(node)) }
@@ -125,7 +123,7 @@ pub fn Forest.pop(self, stack: Stack<T>) -> Stack<T>? fails UnknownStack {
 // none if the stack has no such entry. It takes logarithmic time.
 pub inline fn Forest.get(self, stack: Stack<T>, depth: Int) -> read T? fails UnknownStack {
   claim fails == not @has(stack)
-  tested claim if succeeds { identical(result, @contents(stack).get(depth)) }
+  claim if succeeds { identical(result, @contents(stack).get(depth)) }
   tested claim if succeeds {
     Tree.step.calls.size <= 3 * binary_digits(@contents(stack).size)
   }
@@ -139,7 +137,7 @@ pub inline fn Forest.get(self, stack: Stack<T>, depth: Int) -> read T? fails Unk
 // It takes logarithmic time.
 pub fn Forest.truncate(self, stack: Stack<T>, size: Size) -> Stack<T> fails UnknownStack {
   claim fails == not @has(stack)
-  tested claim if succeeds { @is_cut_to(stack, min(size, @contents(stack).size), result) }
+  claim if succeeds { @is_cut_to(stack, min(size, @contents(stack).size), result) }
   tested claim if succeeds {
     Tree.step.calls.size <= 3 * binary_digits(@contents(stack).size)
   }

@@ -112,24 +112,39 @@ pub inline fn Tree.add_child(edit self, parent: Node) -> Node {
 // Returns the node at a given height on the way from `start` to the root.
 pub inline fn Tree.ancestor(self, start: Node, height: Size) -> Node {
   require start < @size(), height <= @height(start)
-  tested claim result <= start and @path(result) == @path(start)[..height]
+  claim result <= start and @path(result) == @path(start)[..height]
   tested claim Tree.step.calls.size <= 3 * skew.binary_digits(@height(start))
 
+  proof spine.spine_is_on_way(@spine, @links.nodes(), @trunk, start, height)
   if @spine.ancestor(start, height) is some(found) { return found }
 
   // The jumps get longer, until one would reach the target or pass it.
   var node = start, level = @links.height(start), length = length_of(@ranks[level])
   while level - length > height {
+    invariant @is_at(start, level, node) and height <= level < @ranks.size
+    invariant length == skew.jump_length(level) and length == length_of(@ranks[level])
+    decreases level
+
+    proof step_stays_on_way(self, start, level, node)
     node = @step(node, to_jump)
     level -= length
     length = length_of(@ranks[level])
   }
 
   var distance = level - height
-  if @is_unbroken(node, length) { return node - distance }
+  if @is_unbroken(node, length) {
+    proof paths.count_down_jump(@links.nodes(), node, distance)
+    return node - distance
+  }
 
   // From there they get shorter, since a parent's jump is half as long as one that passes over it.
   while length > route.longest_jump and distance > 0 {
+    invariant @is_at(start, height + distance, node)
+    invariant skew.is_closing_in(height + distance, length, distance)
+    decreases distance
+
+    proof step_stays_on_way(self, start, height + distance, node)
+    proof skew.keeps_closing_in(height + distance, length, distance)
     fits = length <= distance
     node = @step(node, Int(fits))
     distance -= if fits { length } else { 1 }
@@ -137,8 +152,23 @@ pub inline fn Tree.ancestor(self, start: Node, height: Size) -> Node {
   }
 
   if distance == 0 { return node }
+  proof short_jump_has_route(@ranks[height + distance])
   var rest = Route.find(length, distance)
-  while not rest.is_done() { node = @step(node, rest.next()) }
+  spec var length_left: Int = length
+  spec var distance_left = distance
+  while not rest.is_done() {
+    invariant @is_at(start, height + distance_left, node)
+    invariant skew.is_closing_in(height + distance_left, length_left, distance_left)
+    invariant rest.leads(length_left, distance_left)
+
+    proof step_stays_on_way(self, start, height + distance_left, node)
+    proof skew.keeps_closing_in(height + distance_left, length_left, distance_left)
+    node = @step(node, rest.next())
+    spec fits = length_left <= distance_left
+    spec distance_left -= if fits { length_left } else { 1 }
+    spec length_left = if fits { length_left } else { length_left / 2 }
+  }
+
   node
 }
 
@@ -150,7 +180,19 @@ inline fn Tree.is_unbroken(self, node: Node, length: Size) -> Bool {
 
 // The length of a node's jump, if that's unbroken. The caller knows the height, which saves a load.
 pub inline fn Tree.unbroken_length(self, node: Node, height: Size) -> Size? {
+  proved require node < @size(), height == @path(node).size
+  claim if result is some(length) {
+    0 < length <= height
+      and length <= node
+      and @path(node) == @path(node - length) + range_list(node - length + 1, node + 1)
+  }
+
   length = length_of(@ranks[height])
+  proof paths.links_of(@links.nodes(), node)
+  proof if node - @links.nodes()[node].jump == length {
+    paths.count_down_jump(@links.nodes(), node, length)
+  }
+
   if @is_unbroken(node, length) { length } else { none }
 }
 

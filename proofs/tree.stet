@@ -216,3 +216,24 @@ proof fn copy_keeps_order(before: [Links], after: [Links], survivors: Survivors,
     copied_node_is_in_order(before, after, survivors, end, number)
   }
 }
+
+// Whether `node` is at this height on the way from `start` to the root.
+spec fn Tree.is_at(self, start: Int, height: Int, node: Int) -> Bool {
+  0 <= node <= start < @size()
+    and 0 <= height <= @path(start).size
+    and @path(node) == @path(start)[..height]
+}
+
+proof fn step_stays_on_way(tree: Tree, start: Int, height: Int, node: Int) {
+  require tree.is_at(start, height, node)
+
+  spec links = tree.links.nodes()[node]
+  claim tree.is_at(start, skew.landing(height), links.jump)
+  claim height == 0 or tree.is_at(start, height - 1, links.parent)
+
+  paths.links_of(tree.links.nodes(), node)
+}
+
+proof fn short_jump_has_route(rank: Rank) {
+  claim length_of(rank) > route.longest_jump or route.is_jump_length(length_of(rank))
+}
