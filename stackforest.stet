@@ -193,11 +193,11 @@ pub fn Forest.shared_base(self, stacks: [Stack<T>]) -> Stack<T> fails UnknownSta
   }
 
   // Every stack has all of the base's entries, and at no greater depth do they all share one.
-  tested claim if succeeds {
+  claim if succeeds {
     every stack in stacks { @is_cut_to(stack, @contents(result).size, result) }
   }
 
-  tested claim if succeeds and not stacks.is_empty() {
+  claim if succeeds and not stacks.is_empty() {
     every depth in @contents(result).size..@contents(stacks[0]).size {
       any stack in stacks { not @is_shared(stacks[0], stack, depth) }
     }
@@ -205,17 +205,28 @@ pub fn Forest.shared_base(self, stacks: [Stack<T>]) -> Stack<T> fails UnknownSta
 
   first = stacks.first() else return Stack.empty()
   var oldest = @node_of(first), newest = oldest
-  for stack in stacks {
+  for at, stack in stacks {
+    invariant every done in stacks[..at] { @has(done) and oldest <= @node_in(done) <= newest }
+    invariant any each in stacks { @has(each) and @node_in(each) == oldest }
+    invariant any each in stacks { @has(each) and @node_in(each) == newest }
+
     node = @node_of(stack)
     (oldest, newest) = (min(oldest, node), max(newest, node))
   }
 
-  // In depth-first order, the nodes above any one come right after it. So the newest node's first
-  // ancestor that isn't after the oldest has both of them above it, and all those in between.
-  if newest < @tree.ordered_count { return @stack_at(@tree.ancestor_up_to(newest, oldest)) }
+  if newest < @tree.ordered_count { return @stack_at(@tree.ancestor_of_range(oldest, newest)) }
 
   var base = oldest
-  for stack in stacks { base = @tree.common_ancestor(base, @node_of(stack)) }
+  for at, stack in stacks {
+    invariant base <= oldest and @tree.path(base).is_prefix_of(@tree.path(oldest))
+    invariant every done in stacks[..at] { @tree.path(base).is_prefix_of(@entries(done)) }
+    invariant every depth in @tree.path(base).size..@tree.path(oldest).size {
+      any done in stacks { @entries(done).get(depth) != @tree.path(oldest)[depth] }
+    }
+
+    base = @tree.common_ancestor(base, @node_of(stack))
+  }
+
   @stack_at(base)
 }
 
@@ -332,8 +343,10 @@ fn Forest.stack_at(self, node: Node) -> Stack<T> {
 
 // A number for each of a stack's entries, from the bottom up. Stacks that share an entry have the
 // same number for it.
-pub spec fn Forest.entries(self, stack: Stack<T>) -> [Int] {
-  @tree.path(if stack.is_empty() { root } else { stack.id - @retired_ids })
+pub spec fn Forest.entries(self, stack: Stack<T>) -> [Int] { @tree.path(@node_in(stack)) }
+
+spec fn Forest.node_in(self, stack: Stack<T>) -> Int {
+  if stack.is_empty() { root } else { stack.id - @retired_ids }
 }
 
 // A stack's values, from the bottom up.

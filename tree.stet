@@ -261,10 +261,9 @@ fn run_test<E>(node: Node, passes: fn(Node) -> Bool fails E) -> Bool fails E { p
 // Returns the highest node that's on the way to the root from both of two nodes.
 pub fn Tree.common_ancestor(self, first: Node, second: Node) -> Node {
   require first < @size(), second < @size()
-  tested claim result <= first
-  tested claim @path(result).is_prefix_of(@path(first))
-    and @path(result).is_prefix_of(@path(second))
-  tested claim every depth in @path(result).size..min(@path(first).size, @path(second).size) {
+  claim result <= first
+  claim @path(result).is_prefix_of(@path(first)) and @path(result).is_prefix_of(@path(second))
+  claim every depth in @path(result).size..min(@path(first).size, @path(second).size) {
     @path(first)[depth] != @path(second)[depth]
   }
 
@@ -274,13 +273,42 @@ pub fn Tree.common_ancestor(self, first: Node, second: Node) -> Node {
   var left = @ancestor(first, height), right = @ancestor(second, height)
 
   // A jump's length depends only on the height that it starts from, so the two stay level.
+  spec var level: Int = height
   while left != right {
+    invariant @is_at(first, level, left) and @is_at(second, level, right)
+    invariant every depth in level..height { @path(first)[depth] != @path(second)[depth] }
+    decreases left
+
+    proof step_side_by_side(self, first, second, level, left, right)
+
     // They go down by their jumps, unless those would meet. That counts as one step.
     way = Int(@links.jump(left) != @links.jump(right))
     (left, right) = (@step(left, way), @links.follow(right, way))
+    spec level = if way == to_jump { skew.landing(level) } else { level - 1 }
   }
 
   left
+}
+
+// Returns the highest node that's on the way to the root from every node in a range of numbers.
+//
+// In depth-first order, the nodes above any one come right after it. So the newest node's first
+// ancestor that isn't after the oldest has both of them above it, and all those in between.
+pub inline fn Tree.ancestor_of_range(self, oldest: Node, newest: Node) -> Node {
+  require newest < @size()
+  proved require oldest <= newest < @ordered_count
+  claim result <= oldest
+  claim every node in oldest..newest + 1 { @path(result).is_prefix_of(@path(node)) }
+  claim every depth in @path(result).size..min(@path(oldest).size, @path(newest).size) {
+    @path(oldest)[depth] != @path(newest)[depth]
+  }
+
+  found = @ancestor_up_to(newest, oldest)
+  prove every node in oldest..newest + 1 { @path(found).is_prefix_of(@path(node)) } by {
+    paths.between_is_above(@links.nodes(), @ordered_count, found, node, newest)
+  }
+
+  found
 }
 
 // Removes the nodes that aren't on the way to the root from any of `tips`, and numbers the rest

@@ -237,3 +237,46 @@ proof fn step_stays_on_way(tree: Tree, start: Int, height: Int, node: Int) {
 proof fn short_jump_has_route(rank: Rank) {
   claim length_of(rank) > route.longest_jump or route.is_jump_length(length_of(rank))
 }
+
+// Two nodes that are level and apart have paths that stay apart from there up.
+proof fn parted_paths_stay_apart(
+  tree: Tree,
+  first: Int,
+  second: Int,
+  level: Int,
+  left: Int,
+  right: Int,
+) {
+  require tree.is_at(first, level, left), tree.is_at(second, level, right), left != right
+  claim level > 0 and left > root
+  claim every depth in level - 1..min(tree.path(first).size, tree.path(second).size) {
+    tree.path(first)[depth] != tree.path(second)[depth]
+  } by {
+    paths.path_to_member(tree.links.nodes(), first, depth)
+    paths.path_to_member(tree.links.nodes(), second, depth)
+  }
+
+  paths.path_ends_at_node(tree.links.nodes(), left)
+  paths.path_ends_at_node(tree.links.nodes(), right)
+}
+
+proof fn step_side_by_side(tree: Tree, first: Int, second: Int, level: Int, left: Int, right: Int) {
+  require tree.is_at(first, level, left), tree.is_at(second, level, right), left != right
+
+  spec nodes = tree.links.nodes()
+  spec by_jump = nodes[left].jump != nodes[right].jump
+  spec next = if by_jump { skew.landing(level) } else { level - 1 }
+  claim level > 0 and left > root
+  claim tree.is_at(first, next, if by_jump { nodes[left].jump } else { nodes[left].parent })
+  claim tree.is_at(second, next, if by_jump { nodes[right].jump } else { nodes[right].parent })
+  claim every depth in next..min(tree.path(first).size, tree.path(second).size) {
+    tree.path(first)[depth] != tree.path(second)[depth]
+  }
+
+  parted_paths_stay_apart(tree, first, second, level, left, right)
+  step_stays_on_way(tree, first, level, left)
+  step_stays_on_way(tree, second, level, right)
+  if by_jump {
+    parted_paths_stay_apart(tree, first, second, next, nodes[left].jump, nodes[right].jump)
+  }
+}
