@@ -5,8 +5,11 @@
 
 pub module
 
+part proofs/stackforest
+
 import ./links { Node, root }
 import ./skew { binary_digits }
+import ./survivors { Survivors, count_is_of_survivors, numbers_keep_order }
 import ./tree { Tree }
 
 // A handle of eight bytes. Two handles are equal if they have the very same entries, and not just
@@ -282,20 +285,25 @@ pub fn Forest.sweep(edit self, keep: [Stack<T>]) -> List<Stack<T>> fails Unknown
   claim if fails { identical(self, old self) }
 
   // Each replacement reads what its handle did.
-  tested claim if succeeds {
+  claim if succeeds {
     result.size == keep.size and every at, stack in keep {
       @has(result[at]) and identical(@contents(result[at]), (old self).contents(stack))
     }
   }
 
   // The entries that remain are as many as those that could be reached.
-  tested claim if succeeds {
+  claim if succeeds {
     @entry_count()
       == range_list(1, old @entry_count() + 1).count(entry => (old self).is_in_any(keep, entry))
   }
 
+  // No entry remains that the replacements don't reach.
+  claim if succeeds {
+    every entry in 1..@entry_count() + 1 { @is_in_any(result, entry) }
+  }
+
   // Two replacements share an entry just where their handles did.
-  tested claim if succeeds {
+  claim if succeeds {
     every i in 0..keep.size {
       every j in 0..keep.size {
         every depth: Size {
@@ -312,18 +320,50 @@ pub fn Forest.sweep(edit self, keep: [Stack<T>]) -> List<Stack<T>> fails Unknown
   }
 
   var tips = keep.map(stack => @node_of(stack))
+  spec old_tips = tips
+  prove every at, stack in keep { (old self).entries(stack) == (old @tree).path(old_tips[at]) }
   @retired_ids += @values.size
   @peak_count = max(@peak_count, @values.size)
   survivors = @tree.prune(edit tips)
-  for (from, to) in survivors.moves() { @values.swap(from - 1, to - 1) }
-  @values.truncate(survivors.count - 1)
+  move_values(edit @values, survivors)
   @release_spare_memory()
-  tips.map(tip => @stack_at(tip))
+  replacements = tips.map(tip => @stack_at(tip))
+  prove is_swept(old self, keep, self, replacements, survivors)
+  proof sweep_keeps_contents(old self, keep, self, replacements, survivors)
+  proof sweep_keeps_sharing(old self, keep, self, replacements, survivors)
+  proof sweep_keeps_just_reached(old self, keep, self, replacements, survivors)
+  replacements
+}
+
+// Moves each survivor's value to its new place, and drops the rest.
+fn move_values<T: Owned>(edit values: List<T>, survivors: Survivors) {
+  proved require values.size + 1 == survivors.end
+  claim are_moved(old values, values, survivors)
+
+  proof numbers_keep_order(survivors)
+  for (from, to) in survivors.moves() {
+    invariant identical(_rest.survivors, survivors) and _rest.to > 0
+    invariant values.size == old values.size
+    invariant every node in 1..survivors.end {
+      if survivors.has(node) {
+        number = survivors.kept_below(node)
+        now = if number < _rest.to { number } else { node }
+        now > 0 and identical(values[now - 1], (old values)[node - 1])
+      }
+    }
+
+    values.swap(from - 1, to - 1)
+  }
+
+  values.truncate(survivors.count - 1)
 }
 
 // A caller that sweeps often soon fills the space again, so it's only given back once nearly all of
 // it is spare.
 fn Forest.release_spare_memory(edit self) {
+  claim identical(@values, old @values) and @retired_ids == old @retired_ids
+  claim every node: Node { @tree.path(node) == (old @tree).path(node) }
+
   if @values.size >= @peak_count / 16 { return }
   @tree.shrink_to_fit()
   @values.shrink_to_fit()
