@@ -161,14 +161,14 @@ pub fn Forest.last_passing<T: Owned, E>(
   passes: fn(T) -> Bool fails E,
 ) -> Stack<T>? fails UnknownStack | E {
   claim (fails UnknownStack) == not @has(stack)
-  tested claim if succeeds and result is some(found) {
+  claim if succeeds and result is some(found) {
     @is_cut_to(stack, @contents(found).size, found)
       and @contents(found).last() is some(value)
       and passes(value)
   }
 
   // If just the lowest `count` entries pass, it finds the highest of them.
-  tested claim if succeeds {
+  claim if succeeds {
     every count in 0..=@contents(stack).size {
       if every depth, value in @contents(stack) {
         passes(value) returns passed and passed == (depth < count)
@@ -236,7 +236,7 @@ pub fn Forest.shared_base(self, stacks: [Stack<T>]) -> Stack<T> fails UnknownSta
 // Copies a stack's values, from the bottom to the top.
 pub fn Forest.to_list<T: Owned + Copy>(self, stack: Stack<T>) -> List<T> fails UnknownStack {
   claim fails == not @has(stack)
-  tested claim if succeeds { identical(result, @contents(stack)) }
+  claim if succeeds { identical(result, @contents(stack)) }
 
   // The walk goes down, so it sets aside each long run of values, to be copied in one piece.
   var node = @node_of(stack), singles = List<T>(), runs = List<Run>()
@@ -244,10 +244,25 @@ pub fn Forest.to_list<T: Owned + Copy>(self, stack: Stack<T>) -> List<T> fails U
   singles.reserve_exact(min(size, 256))  // A deep stack may be nearly all runs.
   var height = size
   while node != root {
+    invariant node < @tree.size() and height == @tree.path(node).size
+    invariant are_runs_within(runs, singles.size, @values.size)
+    invariant identical(
+      @values_along(@tree.path(node)) + set_aside(@values, singles, runs),
+      @contents(stack),
+    )
+    decreases node
+
     if @tree.unbroken_length(node, height) is some(length) {
-      runs.push(Run { start: node - length, end: node, singles_above: singles.size })
+      run = Run { start: node - length, end: node, singles_above: singles.size }
+      proof one_more_run(@values, singles, runs, run)
+      prove identical(
+        @values_along(@tree.path(node)),
+        @values_along(@tree.path(node - length)) + @values[run.start..run.end],
+      )
+      runs.push(run)
       (node, height) = (node - length, height - length)
     } else {
+      proof one_more_single(@values, singles, runs, @values[node - 1])
       singles.push(@values[node - 1])
       (node, height) = (@tree.parent(node), height - 1)
     }
@@ -260,7 +275,10 @@ pub fn Forest.to_list<T: Owned + Copy>(self, stack: Stack<T>) -> List<T> fails U
 
   var list = List<T>()
   list.reserve_exact(size)
-  for run in reverse runs {
+  for at, run in reverse runs {
+    invariant are_runs_within(runs[..at], singles.size, @values.size)
+    invariant identical(list + set_aside(@values, singles, runs[..at]), @contents(stack))
+
     move_reversed(edit singles, run.singles_above, edit list)
     list.extend(@values[run.start..run.end])
   }
@@ -274,7 +292,16 @@ type Run { start: Size, end: Size, singles_above: Size }
 
 // Moves items from the end of one list to the end of another, until `left` remain.
 fn move_reversed<T: Owned>(edit from: List<T>, left: Size, edit to: List<T>) {
-  while from.size > left and from.pop() is some(item) { to.push(item) }
+  spec kept = min(left, old from.size)
+  claim identical(from, (old from)[..kept])
+    and identical(to, old to + (old from)[kept..].reversed())
+
+  while from.size > left and from.pop() is some(item) {
+    invariant kept <= from.size <= old from.size and identical(from, (old from)[..from.size])
+    invariant identical(to, old to + (old from)[from.size..].reversed())
+
+    to.push(item)
+  }
 }
 
 // Drops every entry that isn't in one of the given stacks, and returns a replacement for each of

@@ -227,9 +227,9 @@ pub inline fn Tree.ancestor_up_to(self, start: Node, limit: Node) -> Node {
 // root counts as passing, and is never tested.
 pub fn Tree.last_passing<E>(self, start: Node, passes: fn(Node) -> Bool fails E) -> Node fails E {
   require start < @size()
-  tested claim if succeeds { result <= start and @path(result).is_prefix_of(@path(start)) }
+  claim if succeeds { result <= start and @path(result).is_prefix_of(@path(start)) }
   claim if succeeds { result == root or passes(result) }
-  tested claim if succeeds and result != start {
+  claim if succeeds and result != start {
     @path(start).get(@path(result).size) is some(next) and not passes(next) and not passes(start)
   }
 
@@ -242,6 +242,13 @@ pub fn Tree.last_passing<E>(self, start: Node, passes: fn(Node) -> Bool fails E)
   // branch, which the processor can guess its way past while a value loads.
   var passing = root, failing = start
   while @links.parent(failing) != passing {
+    invariant passing < failing <= start
+    invariant (passing == root or passes(passing)) and not passes(failing)
+    invariant @path(passing).is_prefix_of(@path(failing))
+      and @path(failing).is_prefix_of(@path(start))
+    decreases failing - passing
+
+    proof search_has_room(@links.nodes(), passing, failing)
     jump = @links.jump(failing)
     between = if jump > passing { jump } else { @links.parent(failing) }
     if run_test(between, passes) {

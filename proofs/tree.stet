@@ -280,3 +280,25 @@ proof fn step_side_by_side(tree: Tree, first: Int, second: Int, level: Int, left
     parted_paths_stay_apart(tree, first, second, next, nodes[left].jump, nodes[right].jump)
   }
 }
+
+// Along one path, numbers are in the same order as heights, so a search can compare either.
+proof fn search_has_room(nodes: [Links], passing: Int, failing: Int) {
+  require are_linked(nodes), 0 <= passing < failing < nodes.size, is_on_way(nodes, passing, failing)
+
+  spec links = nodes[failing]
+  claim passing <= links.parent and is_on_way(nodes, passing, links.parent)
+  claim (passing == links.parent) == (nodes[passing].height == links.height - 1)
+  claim (passing < links.jump) == (nodes[passing].height < skew.landing(links.height))
+  claim passing >= links.jump or is_on_way(nodes, passing, links.jump)
+  claim is_on_way(nodes, links.jump, failing) and is_on_way(nodes, links.parent, failing)
+
+  paths.links_of(nodes, failing)
+  paths.links_of(nodes, passing)
+  paths.path_ends_at_node(nodes, passing)
+  paths.path_rises_from(nodes, passing, links.parent)
+  if nodes[passing].height < nodes[links.jump].height {
+    paths.path_rises_from(nodes, passing, links.jump)
+  } else {
+    paths.path_rises_from(nodes, links.jump, passing)
+  }
+}
