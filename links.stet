@@ -51,6 +51,8 @@ pub fn LinkStore.size(self) -> Size { @pairs.size + @wide.size }
 
 pub fn LinkStore.is_narrow(self) -> Bool { @wide.is_empty() }
 
+// This is the only way to read a link, so claims limit a call's work by counting the calls of it.
+//
 // The test for a narrow node is free, because it takes the place of the index's guard.
 pub inline fn LinkStore.follow(self, node: Node, way: Way) -> Node {
   claim node < @size() and (result < node or result == root)
@@ -143,3 +145,6 @@ pub spec fn LinkStore.nodes(self) -> [Links] {
 pub spec fn Links.lead_down(self, node: Int) -> Bool {
   @jump <= @parent and (@parent < node or @parent == root) and @height <= node
 }
+
+// The number of links that a call has read so far. A link that's read twice counts twice.
+pub spec fn links_read() -> Int { LinkStore.follow.calls.size }

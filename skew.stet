@@ -56,7 +56,7 @@ pub spec fn binary_digits(n: Int) -> Int {
 
 pub proof fn walks_are_logarithmic(height: Int) {
   require height > 0
-  claim most_steps(height, 0) <= 3 * binary_digits(height)
+  claim most_steps(height, 0) < 3 * binary_digits(height)
 
   below = landing(height)
   jumps_keep_growing(height)
@@ -70,6 +70,40 @@ pub proof fn parent_is_progress(height: Int, floor: Int) {
   require floor >= 0
   claim if max(floor, landing(height)) < height - 1 {
     most_steps(height - 1, max(floor, landing(height))) < most_steps(height, floor)
+  }
+}
+
+// The steps that a walk to a known height takes, if it takes each jump that isn't too long.
+pub spec fn steps_down(height: Int, target: Int) -> Int {
+  decreases height
+  claim result >= 0
+
+  if height <= max(target, 0) { return 0 }
+  1 + steps_down(if landing(height) >= target { landing(height) } else { height - 1 }, target)
+}
+
+pub proof fn steps_down_are_logarithmic(height: Int, target: Int) {
+  require target >= 0
+  claim height <= 0 or steps_down(height, target) < 3 * binary_digits(height)
+
+  if height > 0 {
+    walks_are_logarithmic(height)
+    steps_down_are_at_most(height, target, 0)
+  }
+}
+
+proof fn steps_down_are_at_most(height: Int, target: Int, floor: Int) {
+  require 0 <= floor <= target
+  decreases height
+  claim steps_down(height, target) <= most_steps(height, floor)
+
+  if height > target {
+    if landing(height) >= target {
+      steps_down_are_at_most(landing(height), target, floor)
+    } else {
+      parent_is_progress(height, floor)
+      steps_down_are_at_most(height - 1, target, max(floor, landing(height)))
+    }
   }
 }
 
@@ -149,10 +183,13 @@ proof fn steps_within_jump(height: Int, floor: Int) {
 proof fn steps_along_growing_jumps(height: Int, top: Int) {
   require 0 < height <= top, has_growing_jumps(height)
   decreases height
-  claim most_steps(height, 0) <= 3 * binary_digits(top) - rank(height)
+  claim most_steps(height, 0) < 3 * binary_digits(top) - rank(height)
 
   below = landing(height)
   rank_is_at_most(height, top)
   steps_within_jump(height, below)
-  if below > 0 { steps_along_growing_jumps(below, top) }
+  if below > 0 {
+    rank_is_at_most(below, top)
+    steps_along_growing_jumps(below, top)
+  }
 }

@@ -7,7 +7,7 @@ pub module
 
 part proofs/stackforest
 
-import ./links { Node, root }
+import ./links { Node, links_read, root }
 import ./skew { binary_digits }
 import ./survivors { Survivors, count_is_of_survivors, numbers_keep_order }
 import ./tree { Tree }
@@ -99,6 +99,7 @@ pub inline fn Forest.push(edit self, stack: Stack<T>, take value: T) -> Stack<T>
 pub fn Forest.size(self, stack: Stack<T>) -> Size fails UnknownStack {
   claim fails == not @has(stack)
   claim if succeeds { result == @contents(stack).size }
+  claim links_read() == 0
 
   @tree.height(@node_of(stack))
 }
@@ -107,6 +108,7 @@ pub fn Forest.size(self, stack: Stack<T>) -> Size fails UnknownStack {
 pub fn Forest.top(self, stack: Stack<T>) -> read T? fails UnknownStack {
   claim fails == not @has(stack)
   claim if succeeds { identical(result, @contents(stack).last()) }
+  claim links_read() == 0
 
   node = @node_of(stack)
   if node == root { none } else { @values[node - 1] }
@@ -117,6 +119,7 @@ pub fn Forest.pop(self, stack: Stack<T>) -> Stack<T>? fails UnknownStack {
   claim fails == not @has(stack)
   claim if succeeds { (result is none) == @contents(stack).is_empty() }
   claim if succeeds and result is some(rest) { @is_cut_to(stack, @contents(stack).size - 1, rest) }
+  claim links_read() <= 1
 
   node = @node_of(stack)
   if node == root { none } else { @stack_at(@tree.parent(node)) }
@@ -127,9 +130,8 @@ pub fn Forest.pop(self, stack: Stack<T>) -> Stack<T>? fails UnknownStack {
 pub inline fn Forest.get(self, stack: Stack<T>, depth: Int) -> read T? fails UnknownStack {
   claim fails == not @has(stack)
   claim if succeeds { identical(result, @contents(stack).get(depth)) }
-  tested claim if succeeds {
-    Tree.step.calls.size <= 3 * binary_digits(@contents(stack).size)
-  }
+  claim if succeeds { Tree.step.calls.size <= 3 * @digits(stack) }
+  claim links_read() <= 3 * @digits(stack)
 
   node = @node_of(stack)
   if not 0 <= depth < @tree.height(node) { return none }
@@ -141,9 +143,8 @@ pub inline fn Forest.get(self, stack: Stack<T>, depth: Int) -> read T? fails Unk
 pub fn Forest.truncate(self, stack: Stack<T>, size: Size) -> Stack<T> fails UnknownStack {
   claim fails == not @has(stack)
   claim if succeeds { @is_cut_to(stack, min(size, @contents(stack).size), result) }
-  tested claim if succeeds {
-    Tree.step.calls.size <= 3 * binary_digits(@contents(stack).size)
-  }
+  claim if succeeds { Tree.step.calls.size <= 3 * @digits(stack) }
+  claim links_read() <= 3 * @digits(stack)
 
   node = @node_of(stack)
   if size >= @tree.height(node) { stack } else { @stack_at(@tree.ancestor(node, size)) }
@@ -181,6 +182,10 @@ pub fn Forest.last_passing<T: Owned, E>(
   // If the top passes, it finds the top. That covers a test that's monotone the other way.
   claim if succeeds and @contents(stack).last() is some(value) and passes(value) { result == stack }
 
+  // These leave out what the test itself does, since it may call this package too.
+  claim tree.run_test.calls.size <= 3 * @digits(stack) except [passes]
+  claim links_read() <= 9 * @digits(stack) except [passes]
+
   found = @tree.last_passing(@node_of(stack), node => passes(@values[node - 1]))
   if found == root { none } else { @stack_at(found) }
 }
@@ -191,9 +196,9 @@ pub fn Forest.last_passing<T: Owned, E>(
 pub fn Forest.shared_base(self, stacks: [Stack<T>]) -> Stack<T> fails UnknownStack {
   claim fails == stacks.any(stack => not @has(stack))
   claim if succeeds and stacks.is_empty() { result.is_empty() }
-  tested claim if succeeds {
-    Tree.step.calls.size <= stacks.size * 9 * binary_digits(@entry_count())
-  }
+  spec digits = binary_digits(@entry_count())
+  claim if succeeds { Tree.step.calls.size <= stacks.size * 9 * digits }
+  claim links_read() <= stacks.size * 15 * digits
 
   // Every stack has all of the base's entries, and at no greater depth do they all share one.
   claim if succeeds {
@@ -221,6 +226,7 @@ pub fn Forest.shared_base(self, stacks: [Stack<T>]) -> Stack<T> fails UnknownSta
 
   var base = oldest
   for at, stack in stacks {
+    invariant Tree.step.calls.size <= at * 9 * digits and links_read() <= at * 15 * digits
     invariant base <= oldest and @tree.path(base).is_prefix_of(@tree.path(oldest))
     invariant every done in stacks[..at] { @tree.path(base).is_prefix_of(@entries(done)) }
     invariant every depth in @tree.path(base).size..@tree.path(oldest).size {
@@ -237,6 +243,7 @@ pub fn Forest.shared_base(self, stacks: [Stack<T>]) -> Stack<T> fails UnknownSta
 pub fn Forest.to_list<T: Owned + Copy>(self, stack: Stack<T>) -> List<T> fails UnknownStack {
   claim fails == not @has(stack)
   claim if succeeds { identical(result, @contents(stack)) }
+  claim links_read() <= 2 * @contents(stack).size
 
   // The walk goes down, so it sets aside each long run of values, to be copied in one piece.
   var node = @node_of(stack), singles = List<T>(), runs = List<Run>()
@@ -250,6 +257,7 @@ pub fn Forest.to_list<T: Owned + Copy>(self, stack: Stack<T>) -> List<T> fails U
       @values_along(@tree.path(node)) + set_aside(@values, singles, runs),
       @contents(stack),
     )
+    invariant links_read() <= 2 * (size - height)
     decreases node
 
     if @tree.unbroken_length(node, height) is some(length) {
@@ -441,6 +449,9 @@ pub spec fn Forest.is_shared(self, first: Stack<T>, second: Stack<T>, depth: Int
 pub spec fn Forest.is_in_any(self, stacks: [Stack<T>], entry: Int) -> Bool {
   any stack in stacks { @entries(stack).has(entry) }
 }
+
+// The number of binary digits in a stack's size, which is 20 for a million.
+pub spec fn Forest.digits(self, stack: Stack<T>) -> Int { binary_digits(@contents(stack).size) }
 
 // Whether a handle is from before a sweep.
 pub spec fn Forest.has_retired(self, stack: Stack<T>) -> Bool { 0 < stack.id <= @retired_ids }

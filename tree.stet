@@ -12,7 +12,7 @@
 part proofs/tree
 
 import ./links {
-  LinkStore, Links, NarrowLimit, Node, Way, most_narrow_nodes, root, to_jump, to_parent,
+  LinkStore, Links, NarrowLimit, Node, Way, links_read, most_narrow_nodes, root, to_jump, to_parent,
 }
 import ./paths { are_linked, is_depth_first, is_on_way, is_trunk, path_in }
 import ./route { Route }
@@ -61,7 +61,8 @@ fn next_rank(ranks: [Rank]) -> Rank {
   if ranks[last] == ranks[last - length_of(ranks[last])] { ranks[last] + 1 } else { 1 }
 }
 
-// Every walk moves by this, so that claims can count its steps.
+// Claims count a walk's steps by this. They count the links that it reads too, so they'd notice if
+// it moved in some other way.
 pub inline fn Tree.step(self, node: Node, way: Way) -> Node { @links.follow(node, way) }
 
 // The number of nodes, including the root.
@@ -113,8 +114,12 @@ pub inline fn Tree.add_child(edit self, parent: Node) -> Node {
 pub inline fn Tree.ancestor(self, start: Node, height: Size) -> Node {
   require start < @size(), height <= @height(start)
   claim result <= start and @path(result) == @path(start)[..height]
-  tested claim Tree.step.calls.size <= 3 * skew.binary_digits(@height(start))
+  claim Tree.step.calls.size <= 3 * skew.binary_digits(@height(start))
+  claim links_read() <= 3 * skew.binary_digits(@height(start))
+  claim height < @height(start) or links_read() <= 1
 
+  spec steps = skew.steps_down(@height(start), height)
+  proof skew.steps_down_are_logarithmic(@height(start), height)
   proof spine.spine_is_on_way(@spine, @links.nodes(), @trunk, start, height)
   if @spine.ancestor(start, height) is some(found) { return found }
 
@@ -123,6 +128,7 @@ pub inline fn Tree.ancestor(self, start: Node, height: Size) -> Node {
   while level - length > height {
     invariant @is_at(start, level, node) and height <= level < @ranks.size
     invariant length == skew.jump_length(level) and length == length_of(@ranks[level])
+    invariant has_taken(steps - skew.steps_down(level, height), 0)
     decreases level
 
     proof step_stays_on_way(self, start, level, node)
@@ -137,10 +143,13 @@ pub inline fn Tree.ancestor(self, start: Node, height: Size) -> Node {
     return node - distance
   }
 
+  spec looks = Int(length > 15)
+
   // From there they get shorter, since a parent's jump is half as long as one that passes over it.
   while length > route.longest_jump and distance > 0 {
     invariant @is_at(start, height + distance, node)
     invariant skew.is_closing_in(height + distance, length, distance)
+    invariant has_taken(steps - skew.steps_down(height + distance, height), looks)
     decreases distance
 
     proof step_stays_on_way(self, start, height + distance, node)
@@ -160,6 +169,7 @@ pub inline fn Tree.ancestor(self, start: Node, height: Size) -> Node {
     invariant @is_at(start, height + distance_left, node)
     invariant skew.is_closing_in(height + distance_left, length_left, distance_left)
     invariant rest.leads(length_left, distance_left)
+    invariant has_taken(steps - skew.steps_down(height + distance_left, height), looks)
 
     proof step_stays_on_way(self, start, height + distance_left, node)
     proof skew.keeps_closing_in(height + distance_left, length_left, distance_left)
@@ -201,21 +211,35 @@ pub inline fn Tree.ancestor_up_to(self, start: Node, limit: Node) -> Node {
   require start < @size()
   claim result <= limit and result <= start and @path(result).is_prefix_of(@path(start))
   claim every node in @path(start)[@path(result).size..] { node > limit }
-  tested claim Tree.step.calls.size <= 3 * skew.binary_digits(@height(start))
+  claim Tree.step.calls.size <= 3 * skew.binary_digits(@height(start))
+  claim links_read() <= 6 * skew.binary_digits(@height(start))
 
+  proof if start != root { skew.walks_are_logarithmic(@height(start)) }
+  spec var floor = 0
+  spec var steps = 0
   var node = start
   @links.prefetch_from(node)
   while node > limit {
     invariant node <= start and @path(node).is_prefix_of(@path(start))
     invariant every passed in @path(start)[@path(node).size..] { passed > limit }
+    invariant 0 <= floor <= @height(node) and every low in @path(start)[..floor] { low < limit }
+    invariant has_taken(steps, steps)
+    invariant steps + (if node > limit { skew.most_steps(@height(node), floor) } else { 0 })
+      <= 3 * skew.binary_digits(@height(start))
     decreases node
 
     proof paths.links_of(@links.nodes(), node)
+    proof paths.path_ends_at_node(@links.nodes(), @links.nodes()[node].jump)
+    proof paths.path_ends_at_node(@links.nodes(), @links.nodes()[node].parent)
+    proof paths.path_ends_at_node(@links.nodes(), node)
+    proof skew.parent_is_progress(@height(node), floor)
+    spec steps += 1
     proof paths.path_rises_from(@links.nodes(), @links.nodes()[node].jump, node)
     if @links.jump(node) >= limit {
       node = @step(node, to_jump)
       @links.prefetch_from(node)
     } else {
+      spec floor = max(floor, skew.landing(@height(node)))
       node = @step(node, to_parent)
     }
   }
@@ -233,8 +257,10 @@ pub fn Tree.last_passing<E>(self, start: Node, passes: fn(Node) -> Bool fails E)
     @path(start).get(@path(result).size) is some(next) and not passes(next) and not passes(start)
   }
 
-  tested claim run_test.calls.size <= 3 * skew.binary_digits(@height(start))
+  claim run_test.calls.size <= 3 * skew.binary_digits(@height(start)) except [passes]
+  claim links_read() <= 9 * skew.binary_digits(@height(start)) except [passes]
 
+  proof if start != root { skew.walks_are_logarithmic(@height(start)) }
   @links.prefetch_from(start)
   if start == root or run_test(start, passes) { return start }
 
@@ -246,6 +272,10 @@ pub fn Tree.last_passing<E>(self, start: Node, passes: fn(Node) -> Bool fails E)
     invariant (passing == root or passes(passing)) and not passes(failing)
     invariant @path(passing).is_prefix_of(@path(failing))
       and @path(failing).is_prefix_of(@path(start))
+    invariant run_test.calls.size + skew.most_steps(@height(failing), @height(passing))
+      <= 3 * skew.binary_digits(@height(start))
+    invariant links_read() + 3 * skew.most_steps(@height(failing), @height(passing))
+      <= 9 * skew.binary_digits(@height(start))
     decreases failing - passing
 
     proof search_has_room(@links.nodes(), passing, failing)
@@ -274,24 +304,45 @@ pub fn Tree.common_ancestor(self, first: Node, second: Node) -> Node {
     @path(first)[depth] != @path(second)[depth]
   }
 
-  tested claim Tree.step.calls.size <= 9 * skew.binary_digits(@size() - 1)
+  spec digits = skew.binary_digits(@size() - 1)
+  claim Tree.step.calls.size <= 9 * digits and links_read() <= 15 * digits
 
   height = min(@height(first), @height(second))
+  proof skew.digits_only_grow(@height(first), @size() - 1)
+  proof skew.digits_only_grow(@height(second), @size() - 1)
+  proof skew.digits_only_grow(height, @size() - 1)
+  proof if height > 0 { skew.walks_are_logarithmic(height) }
   var left = @ancestor(first, height), right = @ancestor(second, height)
 
   // A jump's length depends only on the height that it starts from, so the two stay level.
   spec var level: Int = height
+  spec var floor = 0
   while left != right {
     invariant @is_at(first, level, left) and @is_at(second, level, right)
     invariant every depth in level..height { @path(first)[depth] != @path(second)[depth] }
+    invariant 0 <= floor <= level and @path(first)[..floor] == @path(second)[..floor]
+
+    spec steps_left = if left != right { skew.most_steps(level, floor) } else { 0 }
+
+    invariant Tree.step.calls.size + steps_left <= 9 * digits
+    invariant links_read() + 4 * steps_left <= 15 * digits
     decreases left
 
+    proof skew.parent_is_progress(level, floor)
+    proof step_stays_on_way(self, first, level, left)
+    proof step_stays_on_way(self, second, level, right)
     proof step_side_by_side(self, first, second, level, left, right)
 
     // They go down by their jumps, unless those would meet. That counts as one step.
     way = Int(@links.jump(left) != @links.jump(right))
     (left, right) = (@step(left, way), @links.follow(right, way))
+    spec floor = if way == to_jump { floor } else { max(floor, skew.landing(level)) }
     spec level = if way == to_jump { skew.landing(level) } else { level - 1 }
+    proof if left != right {
+      parted_paths_stay_apart(self, first, second, level, left, right)
+    }
+
+    prove left == right or floor < level
   }
 
   left
@@ -310,6 +361,10 @@ pub inline fn Tree.ancestor_of_range(self, oldest: Node, newest: Node) -> Node {
     @path(oldest)[depth] != @path(newest)[depth]
   }
 
+  spec digits = skew.binary_digits(@size() - 1)
+  claim Tree.step.calls.size <= 3 * digits and links_read() <= 6 * digits
+
+  proof skew.digits_only_grow(@height(newest), @size() - 1)
   found = @ancestor_up_to(newest, oldest)
   prove every node in oldest..newest + 1 { @path(found).is_prefix_of(@path(node)) } by {
     paths.between_is_above(@links.nodes(), @ordered_count, found, node, newest)

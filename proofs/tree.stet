@@ -302,3 +302,8 @@ proof fn search_has_room(nodes: [Links], passing: Int, failing: Int) {
     paths.path_rises_from(nodes, links.jump, passing)
   }
 }
+
+// Whether a walk has taken this many steps, and looked at this many links besides.
+spec fn has_taken(steps: Int, looks: Int) -> Bool {
+  Tree.step.calls.size == steps and links_read() == steps + looks
+}
