@@ -1,8 +1,11 @@
 // Laws about several calls, and uses that have the generic code proved for more than the demo's
 // types and tests. The package's users can't import this file.
+import ./links { links_read }
 import ./stackforest { Forest, Stack }
 
 pub type Change = push(Stack<Text>, Text) | sweep(List<Stack<Text>>)
+
+pub data Work { pushes: Int = 0, entries_swept: Int = 0 }
 
 // A handle from before a sweep is refused for good, whatever is pushed or swept later.
 pub fn sweep_then_change(
@@ -22,6 +25,30 @@ pub fn sweep_then_change(
       :sweep(stacks) => _ = forest.sweep(stacks) catch _ { continue }
     }
   }
+}
+
+// Pushes read a constant number of links each in all, whichever stacks they go onto, and whatever
+// sweeps come between them.
+pub fn change_new_forest(changes: [Change]) -> Work {
+  claim links_read() <= 4 * result.pushes + 8 * result.entries_swept
+
+  var forest = Forest<Text>.new(), work = Work {}
+  for change in changes {
+    invariant links_read() + forest.saved_reads() <= 4 * work.pushes + 8 * work.entries_swept
+
+    match change {
+      :push(base, value) => {
+        work.pushes += 1
+        _ = forest.push(base, value) catch _ { continue }
+      }
+      :sweep(stacks) => {
+        work.entries_swept += forest.entry_count()
+        _ = forest.sweep(stacks) catch _ { continue }
+      }
+    }
+  }
+
+  work
 }
 
 // A search is proved for the tests that it's given. This one can give any answer for each value.

@@ -1,7 +1,7 @@
 // One path up from the root, which a sweep chooses to be shared by as many stacks as it can. Each
 // node knows how much of it is its own path too, so a read that low down needs no walk.
 
-import ./links { LinkStore, Links, Node, root }
+import ./links { LinkStore, Links, Node, links_read, root }
 import ./paths { are_linked, is_trunk, path_in }
 
 // Until a sweep, both lists are empty.
@@ -31,6 +31,7 @@ pub fn Spine.rebuild(edit self, links: LinkStore, floor: Node, trunk: Node, tips
   proved require are_linked(links.nodes()), is_trunk(links.nodes(), trunk), floor <= trunk
   proved require @is_empty() or @starts_with_trunk(floor)
   claim @fits(links.nodes(), trunk)
+  claim links_read() <= 2 * (links.size() - 1 - trunk)
 
   if not links.is_narrow() {
     self = Spine.new()
@@ -54,6 +55,7 @@ pub fn Spine.rebuild(edit self, links: LinkStore, floor: Node, trunk: Node, tips
   proof trunk_starts_spine(self, links.nodes(), trunk)
   for node in trunk + 1..links.size() {
     invariant @forks.size == links.size() and @nodes.size > trunk and @nodes.last() == u32(top)
+    invariant links_read() <= (links.size() - 1 - trunk) + (node - 1 - trunk)
     invariant top < node and links.nodes()[top].height == @nodes.size - 1
     invariant @is_a_path(links.nodes(), node) and @has_forks(links.nodes(), node)
 
@@ -73,6 +75,7 @@ pub fn Spine.rebuild(edit self, links: LinkStore, floor: Node, trunk: Node, tips
 inline fn count_tips(links: LinkStore, trunk: Node, tips: [Node], edit counts: [u32]) {
   proved require is_trunk(links.nodes(), trunk), counts.size == links.size()
   claim counts[..trunk] == (old counts)[..trunk]
+  claim links_read() < links.size() - trunk
 
   counts[trunk] = 0
   for tip in tips {
@@ -83,6 +86,7 @@ inline fn count_tips(links: LinkStore, trunk: Node, tips: [Node], edit counts: [
 
   for node in reverse trunk + 1..links.size() {
     invariant every low in 0..trunk { counts[low] == (old counts)[low] }
+    invariant links_read() <= links.size() - node
 
     counts[links.parent(node)] += counts[node]
   }

@@ -47,7 +47,7 @@ pub type Forest<T: Owned> {
   claim every pub method { @retired_ids >= old @retired_ids }
 
 pub fn Forest.new() -> Forest<T> {
-  claim result.entry_count() == 0
+  claim result.entry_count() == 0 and result.saved_reads() == 0
 
   Forest { tree: Tree.new(), values: [], retired_ids: 0, peak_count: 0 }
 }
@@ -89,6 +89,9 @@ pub inline fn Forest.push(edit self, stack: Stack<T>, take value: T) -> Stack<T>
         and identical(@contents(other), (old self).contents(other))
     }
   }
+
+  // It reads four links at most, apart from any that earlier calls have paid for.
+  claim links_read() + @saved_reads() <= (old self).saved_reads() + 4
 
   node = @tree.add_child(@node_of(stack))
   @values.push(value)
@@ -354,6 +357,10 @@ pub fn Forest.sweep(edit self, keep: [Stack<T>]) -> List<Stack<T>> fails Unknown
     }
   }
 
+  // It reads a few links for each entry, even counting those that it leaves later pushes to read.
+  claim if succeeds { links_read() + @saved_reads() <= 8 * old @entry_count() }
+  claim if fails { links_read() == 0 }
+
   var tips = keep.map(stack => @node_of(stack))
   spec old_tips = tips
   prove every at, stack in keep { (old self).entries(stack) == (old @tree).path(old_tips[at]) }
@@ -396,6 +403,7 @@ fn move_values<T: Owned>(edit values: List<T>, survivors: Survivors) {
 // A caller that sweeps often soon fills the space again, so it's only given back once nearly all of
 // it is spare.
 fn Forest.release_spare_memory(edit self) {
+  claim @saved_reads() == (old self).saved_reads()
   claim identical(@values, old @values) and @retired_ids == old @retired_ids
   claim every node: Node { @tree.path(node) == (old @tree).path(node) }
 
@@ -448,6 +456,13 @@ pub spec fn Forest.is_shared(self, first: Stack<T>, second: Stack<T>, depth: Int
 
 pub spec fn Forest.is_in_any(self, stacks: [Stack<T>], entry: Int) -> Bool {
   any stack in stacks { @entries(stack).has(entry) }
+}
+
+// The most links that later pushes can read in all, beyond four each.
+pub spec fn Forest.saved_reads(self) -> Int {
+  claim 0 <= result <= 2 * @entry_count()
+
+  @tree.saved_reads()
 }
 
 // The number of binary digits in a stack's size, which is 20 for a million.

@@ -2,7 +2,7 @@
 
 part proofs/survivors
 
-import ./links { LinkStore, Links, Node, root }
+import ./links { LinkStore, Links, Node, links_read, root }
 import ./paths { is_trunk, leads_to, path_in }
 
 // The marks of 64 nodes in a row, and the number of survivors before those.
@@ -37,6 +37,8 @@ pub fn Survivors.find(links: LinkStore, tips: [Node], floor: Node) -> Survivors 
     if result.has(node) { result.has(links.nodes()[node].parent) }
   }
 
+  claim links_read() < links.size() - floor
+
   var blocks = List.filled((links.size() - floor) / 64 + 1, Block {})
   proof no_bits_at_first(blocks)
   mark(edit blocks, 0)
@@ -58,6 +60,7 @@ pub fn Survivors.find(links: LinkStore, tips: [Node], floor: Node) -> Survivors 
   for at in reverse 0..blocks.size {
     invariant blocks.size == (links.size() - floor) / 64 + 1
     invariant is_marked_down_to(links.nodes(), tips, floor, bits_of(blocks), max(64 * at, 1))
+    invariant links_read() <= nodes_from(links, floor + max(64 * at, 1))
 
     pass_marks_down(links, floor, edit blocks, at, proof_only(tips))
   }
@@ -80,6 +83,8 @@ inline fn pass_marks_down(
   proved require is_trunk(links.nodes(), floor)
   proved require is_marked_down_to(links.nodes(), tips, floor, bits_of(blocks), 64 * at + 64)
   claim is_marked_down_to(links.nodes(), tips, floor, bits_of(blocks), max(64 * at, 1))
+  spec later = nodes_from(links, floor + 64 * at + 64)
+  claim links_read() + later <= nodes_from(links, floor + max(64 * at, 1))
 
   var marks = blocks[at].marks
   if marks == 0 {
@@ -97,6 +102,8 @@ inline fn pass_marks_down(
       bits_of(with_marks(blocks, at, marks)),
       64 * at + bit,
     )
+
+    invariant links_read() + later <= nodes_from(links, floor + 64 * at + bit)
 
     spec before = with_marks(blocks, at, marks)
     prove bits_of(before)[64 * at + bit] == has_bit(marks, bit)

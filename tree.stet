@@ -45,7 +45,7 @@ pub type Tree {
   claim is_depth_first(@links.nodes(), @ordered_count)
 
 pub fn Tree.new(narrow_limit: NarrowLimit = most_narrow_nodes) -> Tree {
-  claim result.size() == 1
+  claim result.size() == 1 and result.saved_reads() == 0
 
   var links = LinkStore.new(narrow_limit)
   links.push(Links { parent: root, jump: root, height: 0 })
@@ -88,6 +88,7 @@ pub inline fn Tree.add_child(edit self, parent: Node) -> Node {
   claim result == old @size() and @size() == old @size() + 1
   claim @path(result) == (old self).path(parent) + [result]
   claim every node in 0..result { @path(node) == (old self).path(node) }
+  claim links_read() + @saved_reads() <= (old self).saved_reads() + 4
 
   node = @size()
   spec before = @links.nodes()
@@ -213,6 +214,7 @@ pub inline fn Tree.ancestor_up_to(self, start: Node, limit: Node) -> Node {
   claim every node in @path(start)[@path(result).size..] { node > limit }
   claim Tree.step.calls.size <= 3 * skew.binary_digits(@height(start))
   claim links_read() <= 6 * skew.binary_digits(@height(start))
+  claim links_read() <= 2 * (@height(start) - @height(result))
 
   proof if start != root { skew.walks_are_logarithmic(@height(start)) }
   spec var floor = 0
@@ -223,7 +225,7 @@ pub inline fn Tree.ancestor_up_to(self, start: Node, limit: Node) -> Node {
     invariant node <= start and @path(node).is_prefix_of(@path(start))
     invariant every passed in @path(start)[@path(node).size..] { passed > limit }
     invariant 0 <= floor <= @height(node) and every low in @path(start)[..floor] { low < limit }
-    invariant has_taken(steps, steps)
+    invariant has_taken(steps, steps) and steps <= @height(start) - @height(node)
     invariant steps + (if node > limit { skew.most_steps(@height(node), floor) } else { 0 })
       <= 3 * skew.binary_digits(@height(start))
     decreases node
@@ -384,6 +386,8 @@ pub fn Tree.prune(edit self, edit tips: [Node]) -> Survivors {
     tips[at] < @size() and @path(tips[at]) == result.renumbered((old self).path(tip))
   }
 
+  claim links_read() + @saved_reads() <= 8 * (old @size() - 1)
+
   spec before = @links.nodes()
   floor = min(@trunk, tips.min() else root)
   proof spine.spine_starts_with_trunk(@spine, before, @trunk, floor)
@@ -417,10 +421,12 @@ fn move_down(edit links: LinkStore, survivors: Survivors) {
   proved require can_prune(links.nodes(), survivors)
   spec before = (old links).nodes()
   claim is_copy(before, links.nodes(), survivors)
+  claim links_read() <= 2 * (survivors.count - 1)
 
   proof numbers_keep_order(survivors)
   for (from, to) in survivors.moves() {
     invariant identical(_rest.survivors, survivors) and links.size() == before.size
+    invariant links_read() <= 2 * (_rest.to - 1)
     invariant every node in 0..before.size {
       if survivors.has(node) {
         if survivors.kept_below(node) < _rest.to {
@@ -450,10 +456,11 @@ fn renumber(edit tips: [Node], survivors: Survivors) {
 fn lowest_fork(links: LinkStore, floor: Node) -> Node {
   proved require is_trunk(links.nodes(), floor)
   claim result >= floor and is_trunk(links.nodes(), result)
+  claim links_read() < links.size() - floor
 
   var lowest = links.size() - 1
   for node in floor + 1..links.size() {
-    invariant floor <= lowest < links.size()
+    invariant floor <= lowest < links.size() and links_read() < node - floor
     invariant every done in floor + 1..node {
       links.nodes()[done].parent == done - 1 or links.nodes()[done].parent >= lowest
     }
@@ -467,7 +474,7 @@ fn lowest_fork(links: LinkStore, floor: Node) -> Node {
 
 // Gives back the memory that only removed nodes needed.
 pub fn Tree.shrink_to_fit(edit self) {
-  claim @size() == old @size()
+  claim @size() == old @size() and @saved_reads() == (old self).saved_reads()
   claim every node: Node { @path(node) == (old self).path(node) }
 
   @links.shrink_to_fit()
@@ -484,4 +491,10 @@ pub spec fn Tree.path(self, node: Int) -> [Int] { path_in(@links.nodes(), node) 
 // Whether a node is on the path to any of `tips`.
 pub spec fn Tree.leads_to(self, tips: [Node], node: Int) -> Bool {
   paths.leads_to(@links.nodes(), tips, node)
+}
+
+// The most links that later pushes can read in all, beyond four each. While pushes are in
+// depth-first order, one may walk down the newest node's path, but no later one passes those nodes.
+pub spec fn Tree.saved_reads(self) -> Int {
+  if @ordered_count == @size() { 2 * @path(@size() - 1).size } else { 0 }
 }

@@ -334,3 +334,5 @@ proof fn count_up_to(survivors: Survivors, end: Int) {
   one_more_below(survivors, end - 1)
   if end > 1 { count_up_to(survivors, end - 1) }
 }
+
+spec fn nodes_from(links: LinkStore, node: Int) -> Int { max(links.size() - node, 0) }
