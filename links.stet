@@ -55,6 +55,7 @@ pub fn LinkStore.is_narrow(self) -> Bool { @wide.is_empty() }
 //
 // The test for a narrow node is free, because it takes the place of the index's guard.
 pub inline fn LinkStore.follow(self, node: Node, way: Way) -> Node {
+  proved require node < @size()
   claim node < @size() and (result < node or result == root)
   claim result == if way == to_jump { @nodes()[node].jump } else { @nodes()[node].parent }
 
@@ -63,11 +64,20 @@ pub inline fn LinkStore.follow(self, node: Node, way: Way) -> Node {
   if way == to_jump { links.jump } else { links.parent }
 }
 
-pub inline fn LinkStore.parent(self, node: Node) -> Node { @follow(node, to_parent) }
+pub inline fn LinkStore.parent(self, node: Node) -> Node {
+  proved require node < @size()
 
-pub inline fn LinkStore.jump(self, node: Node) -> Node { @follow(node, to_jump) }
+  @follow(node, to_parent)
+}
+
+pub inline fn LinkStore.jump(self, node: Node) -> Node {
+  proved require node < @size()
+
+  @follow(node, to_jump)
+}
 
 pub inline fn LinkStore.height(self, node: Node) -> Size {
+  proved require node < @size()
   claim node < @size() and result <= node
   claim result == @nodes()[node].height
 
@@ -118,13 +128,13 @@ pub fn LinkStore.truncate(edit self, size: Size) {
 }
 
 pub fn LinkStore.shrink_to_fit(edit self) {
-  claim identical(self, old self)
+  claim @size() == old @size()
+  claim @nodes() == (old self).nodes()
 
-  @pairs.shrink_to_fit()
-  @heights.shrink_to_fit()
-
-  // allow(slow-guard): shrinking copies every node anyway, and few sweeps shrink.
-  @wide.shrink_to_fit()
+  // A list's own `shrink_to_fit` would leave guards that test the whole `where` again.
+  @pairs = copy @pairs[..]
+  @heights = copy @heights[..]
+  @wide = copy @wide[..]
 }
 
 // The store as a plain list. Other modules' claims are about this, and not about how it's packed.

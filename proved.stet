@@ -1,11 +1,17 @@
 // Laws about several calls, and uses that have the generic code proved for more than the demo's
 // types and tests. The package's users can't import this file.
+
+// These cover the whole package. They're here and not in stackforest.stet, where they'd make every
+// user's build prove the package's claims again.
+must only panic explicitly
+must terminate
+
 import ./links { links_read }
 import ./stackforest { Forest, Stack }
 
 pub type Change = push(Stack<Text>, Text) | sweep(List<Stack<Text>>)
 
-pub data Work { pushes: Int = 0, entries_swept: Int = 0 }
+pub data Work { pushes: Int = 0, entries_swept: i128 = 0 }
 
 // A handle from before a sweep is refused for good, whatever is pushed or swept later.
 pub fn sweep_then_change(

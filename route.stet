@@ -2,6 +2,7 @@
 // the processor have more walks under way at once.
 
 import ./links { Way }
+import ./skew
 
 // The links to follow, a Way in each bit from the lowest, and then a 1 to mark the end.
 pub type Route { bits: u16 }
@@ -47,7 +48,7 @@ fn RouteTable.new() -> RouteTable {
     }
 
     length = length_at(at)
-    routes.push(work_out(length, min(at - 2 * length, 2 * length)))
+    routes.push(work_out(routes, length, min(at - 2 * length, 2 * length)))
   }
 
   RouteTable { routes }
@@ -56,19 +57,21 @@ fn RouteTable.new() -> RouteTable {
 // The length whose stretch of the table has this place in it.
 fn length_at(at: Size) -> Size {
   require at <= 4 * longest_jump
-  claim is_jump_length(result) and 2 * result <= at <= 4 * result + 1
+  claim is_jump_length(result)
+  claim 2 * result <= at <= 4 * result + 1
 
   (1 << ((at + 2).bit_width() - 2)) - 1
 }
 
-// The build runs this, so it would stop if a route didn't fit.
-fn work_out(length: Size, distance: Size) -> Route {
-  decreases distance
-  claim if distance <= 2 * length and is_jump_length(length) { result.leads(length, distance) }
+// A route is one step and then a shorter route, which comes earlier in the table.
+inline fn work_out(earlier: [Route], length: Size, distance: Size) -> Route {
+  require 2 * length + distance <= earlier.size, distance <= 2 * length
 
   if distance == 0 { return Route { bits: 1 } }
-  fits = 0 < length <= distance
-  rest = if fits { work_out(length, distance - length) } else { work_out(length / 2, distance - 1) }
+  fits = length <= distance
+  rest = earlier[if fits { length + distance } else { 2 * (length / 2) + distance - 1 }]
+
+  // The build runs this, so it would stop if a route didn't fit.
   Route { bits: u16.of(2 * Int(rest.bits) + Int(fits)) else panic("a route is too long") }
 }
 
@@ -92,4 +95,12 @@ spec fn bits_lead(bits: Int, length: Int, distance: Int) -> Bool {
     } else {
       bits % 2 == 0 and bits_lead(bits / 2, length / 2, distance - 1)
     }
+}
+
+pub proof fn short_jump_has_route(height: Int) {
+  require height >= 0
+  decreases height
+  claim skew.jump_length(height) > longest_jump or is_jump_length(skew.jump_length(height))
+
+  if height > 0 { short_jump_has_route(height - 1) }
 }

@@ -1,7 +1,7 @@
 // One path up from the root, which a sweep chooses to be shared by as many stacks as it can. Each
 // node knows how much of it is its own path too, so a read that low down needs no walk.
 
-import ./links { LinkStore, Links, Node, links_read, root }
+import ./links { LinkStore, Links, Node, links_read, most_narrow_nodes, root }
 import ./paths { are_linked, is_trunk, path_in }
 
 // Until a sweep, both lists are empty.
@@ -16,6 +16,8 @@ pub fn Spine.new() -> Spine { Spine { nodes: [], forks: [] } }
 
 // Returns the node at a height on the way from `start` to the root, if that's on the spine.
 pub inline fn Spine.ancestor(self, start: Node, height: Size) -> Node? {
+  proved require start >= @forks.size or height > @forks[start] or height < @nodes.size
+
   if height <= (try @forks.get(start)) { Int(@nodes[height]) } else { none }
 }
 
@@ -28,7 +30,9 @@ pub inline fn Spine.add_child(edit self, parent: Node) {
 // in the trunk, and goes on for as long as one child leads to at least half of the tips that its
 // parent does. A tree with wide nodes does without a spine.
 pub fn Spine.rebuild(edit self, links: LinkStore, floor: Node, trunk: Node, tips: [Node]) {
+  require trunk < links.size()
   proved require are_linked(links.nodes()), is_trunk(links.nodes(), trunk), floor <= trunk
+  proved require every tip in tips { tip < links.size() }
   proved require @is_empty() or @starts_with_trunk(floor)
   claim @fits(links.nodes(), trunk)
   claim links_read() <= 2 * (links.size() - 1 - trunk)
@@ -56,6 +60,7 @@ pub fn Spine.rebuild(edit self, links: LinkStore, floor: Node, trunk: Node, tips
   for node in trunk + 1..links.size() {
     invariant @forks.size == links.size() and @nodes.size > trunk and @nodes.last() == u32(top)
     invariant links_read() <= (links.size() - 1 - trunk) + (node - 1 - trunk)
+    invariant @nodes.size <= node
     invariant top < node and links.nodes()[top].height == @nodes.size - 1
     invariant @is_a_path(links.nodes(), node) and @has_forks(links.nodes(), node)
 
@@ -74,20 +79,30 @@ pub fn Spine.rebuild(edit self, links: LinkStore, floor: Node, trunk: Node, tips
 // Sets each count from the trunk's top on to the number of tips that its node leads to.
 inline fn count_tips(links: LinkStore, trunk: Node, tips: [Node], edit counts: [u32]) {
   proved require is_trunk(links.nodes(), trunk), counts.size == links.size()
+  proved require every tip in tips { tip < links.size() }
+  proved require counts.size <= most_narrow_nodes,
+    every node in trunk + 1..counts.size { counts[node] == 0 }
   claim counts[..trunk] == (old counts)[..trunk]
   claim links_read() < links.size() - trunk
 
   counts[trunk] = 0
   for tip in tips {
     invariant every node in 0..trunk { counts[node] == (old counts)[node] }
+    invariant counts[trunk] == 0 and every node in trunk + 1..counts.size { counts[node] <= 1 }
 
     if tip > trunk { counts[tip] = 1 }
   }
 
+  proof sum_of_bits(counts[trunk + 1..])
+  prove counts[trunk..].sum() == counts[trunk + 1..].sum()
   for node in reverse trunk + 1..links.size() {
     invariant every low in 0..trunk { counts[low] == (old counts)[low] }
     invariant links_read() <= links.size() - node
+    invariant counts[trunk..node].sum() < most_narrow_nodes
 
+    spec parent = links.nodes()[node].parent
+    prove counts[trunk..node + 1].sum() == counts[trunk..node].sum() + counts[node]
+    prove counts[parent] <= counts[trunk..node].sum()
     counts[links.parent(node)] += counts[node]
   }
 }
@@ -205,4 +220,9 @@ pub spec fn Spine.is_right_about(self, tree: [Links], start: Int, height: Size) 
   } else {
     true
   }
+}
+
+proof fn sum_of_bits(counts: [u32]) {
+  require every count in counts { count <= 1 }
+  claim counts.sum() <= counts.size
 }

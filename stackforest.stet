@@ -38,13 +38,15 @@ UnknownStack is Shown {
 pub type Forest<T: Owned> {
   tree: Tree,
   values: List<T>,
-  retired_ids: Int,
+  retired_ids: IdCount,
   // The most entries that a sweep has met, since one last gave memory back.
   peak_count: Size,
-}
-  claim @tree.size() == @values.size + 1 and @retired_ids >= 0
+} where tree.size() == values.size + 1
   // A handle that a sweep has retired stays retired.
   claim every pub method { @retired_ids >= old @retired_ids }
+
+// This leaves room for the ids of any nodes that a forest can have.
+type IdCount = Int where 0 <= it <= Int.max_value() - Size.largest()
 
 pub fn Forest.new() -> Forest<T> {
   claim result.entry_count() == 0 and result.saved_reads() == 0
@@ -252,7 +254,7 @@ pub fn Forest.to_list<T: Owned + Copy>(self, stack: Stack<T>) -> List<T> fails U
   var node = @node_of(stack), singles = List<T>(), runs = List<Run>()
   size = @tree.height(node)
   singles.reserve_exact(min(size, 256))  // A deep stack may be nearly all runs.
-  var height = size
+  var height: Int = size
   while node != root {
     invariant node < @tree.size() and height == @tree.path(node).size
     invariant are_runs_within(runs, singles.size, @values.size)
@@ -364,7 +366,7 @@ pub fn Forest.sweep(edit self, keep: [Stack<T>]) -> List<Stack<T>> fails Unknown
   var tips = keep.map(stack => @node_of(stack))
   spec old_tips = tips
   prove every at, stack in keep { (old self).entries(stack) == (old @tree).path(old_tips[at]) }
-  @retired_ids += @values.size
+  @retired_ids = IdCount.of(@retired_ids + @values.size) else panic("the forest has run out of ids")
   @peak_count = max(@peak_count, @values.size)
   survivors = @tree.prune(edit tips)
   move_values(edit @values, survivors)
@@ -380,6 +382,7 @@ pub fn Forest.sweep(edit self, keep: [Stack<T>]) -> List<Stack<T>> fails Unknown
 // Moves each survivor's value to its new place, and drops the rest.
 fn move_values<T: Owned>(edit values: List<T>, survivors: Survivors) {
   proved require values.size + 1 == survivors.end
+  claim values.size == min(survivors.count - 1, old values.size)
   claim are_moved(old values, values, survivors)
 
   proof numbers_keep_order(survivors)

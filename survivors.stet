@@ -6,7 +6,10 @@ import ./links { LinkStore, Links, Node, links_read, root }
 import ./paths { is_trunk, leads_to, path_in }
 
 // The marks of 64 nodes in a row, and the number of survivors before those.
-type Block { marks: u64 = 0, kept_before: Size = 0 }
+type Block { marks: u64 = 0, kept_before: Count = 0 }
+
+// This leaves room to add a block's own survivors.
+type Count = Int where 0 <= it <= Size.largest() - 64
 
 // The nodes up to `floor` all survive, so the blocks start there. They go on past `end`, which is
 // the number of nodes before the sweep.
@@ -15,7 +18,10 @@ pub type Survivors {
   pub readonly end: Size,
   blocks: List<Block>,
   pub readonly count: Size,
-} where floor < end, blocks.size == (end - floor) / 64 + 1
+}
+  where floor < count <= end,
+    blocks.size == (end - floor) / 64 + 1,
+    floor + 64 * blocks.size <= Size.largest()
   claim bits_of(@blocks)[0]
   claim every offset, is_set in bits_of(@blocks) { not is_set or @floor + offset < @end }
   claim every at, block in @blocks {
@@ -29,7 +35,7 @@ pub fn Survivors.find(links: LinkStore, tips: [Node], floor: Node) -> Survivors 
   require floor < links.size()
   proved require is_trunk(links.nodes(), floor), floor == root or not tips.is_empty()
   proved require every tip in tips { floor <= tip < links.size() }
-  claim result.end == links.size()
+  claim result.end == links.size() and result.count > floor
   claim every node in 0..=floor { result.has(node) }
   claim every node in 1..links.size() { result.has(node) == leads_to(links.nodes(), tips, node) }
   claim every tip in tips { result.has(tip) }
@@ -68,6 +74,8 @@ pub fn Survivors.find(links: LinkStore, tips: [Node], floor: Node) -> Survivors 
   spec bits = bits_of(blocks)
   proof marking_is_done(links.nodes(), tips, floor, bits)
   count = count_marks(edit blocks, floor)
+  proof counts_only_grow(bits, 1, bits.size)
+  proof count_none_set(bits, links.size() - floor, bits.size)
   Survivors { floor, end: links.size(), blocks, count }
 }
 
@@ -133,7 +141,8 @@ inline fn pass_marks_down(
 }
 
 inline fn mark(edit blocks: [Block], offset: Size) {
-  claim offset < 64 * blocks.size and blocks == with_bit(old blocks, offset)
+  proved require offset < 64 * blocks.size
+  claim blocks == with_bit(old blocks, offset)
   claim bits_of(blocks) == bits_of(old blocks).with_item_at(offset, true)
 
   blocks[offset / 64].marks |= u64(1) << (offset % 64)
@@ -142,13 +151,15 @@ inline fn mark(edit blocks: [Block], offset: Size) {
 }
 
 // Fills in each block's `kept_before`, and returns the number of survivors.
-fn count_marks(edit blocks: [Block], floor: Node) -> Int {
+fn count_marks(edit blocks: [Block], floor: Node) -> Size {
+  require floor + 64 * blocks.size <= Size.largest()
   spec bits = bits_of(old blocks)
   claim bits_of(blocks) == bits and result == floor + set_below(bits, 64 * blocks.size)
   claim every at, block in blocks { block.kept_before == floor + set_below(bits, 64 * at) }
 
   var count = floor
   for at in 0..blocks.size {
+    invariant count <= floor + 64 * at
     invariant count == floor + set_below(bits, 64 * at)
     invariant every other in 0..blocks.size { blocks[other].marks == (old blocks)[other].marks }
     invariant every done in 0..at {
@@ -216,7 +227,7 @@ pub type Moves {
   unvisited: u64,
   // Its new number.
   pub readonly to: Node,
-}
+} where at < survivors.blocks.size
   claim is_rest_of_block(@survivors.blocks, @at, @bit, @unvisited)
   claim @to == @survivors.floor + set_below(bits_of(@survivors.blocks), 64 * @at + @bit)
   claim @to <= @survivors.count
@@ -231,7 +242,7 @@ pub Moves is Iterator {
       @to == old @to and @to == @survivors.count
     }
 
-    if @to == @survivors.count { return none }
+    if @to >= @survivors.count { return none }
     while @unvisited == 0 {
       invariant is_rest_of_block(@survivors.blocks, @at, @bit, @unvisited)
       invariant @to == @survivors.floor + set_below(bits_of(@survivors.blocks), 64 * @at + @bit)

@@ -11,6 +11,7 @@
 
 part proofs/tree
 
+import ./jumps { JumpLengths }
 import ./links {
   LinkStore, Links, NarrowLimit, Node, Way, links_read, most_narrow_nodes, root, to_jump, to_parent,
 }
@@ -20,15 +21,12 @@ import ./skew
 import ./spine { Spine }
 import ./survivors { Survivors, count_is_of_survivors, numbers_keep_order }
 
-// A jump of rank r has the length 2^r - 1.
-type Rank = u8 where it <= 56
-
 // A node's number is its place in the store, so it's always greater than its parent's.
 pub type Tree {
   links: LinkStore,
-  // The rank of the jump from each height. With these, a walk knows its whole way from the height
-  // that it starts at, so the processor can go on to later work while the links load.
-  ranks: List<Rank>,
+  // With these, a walk knows its whole way from the height that it starts at, so the processor can
+  // go on to later work while the links load.
+  jumps: JumpLengths,
   // The nodes up to this one are a chain, and all later ones are above it, so the number of each is
   // its height. A sweep finds it, so that the next one can skip it. A push may lower it.
   trunk: Node,
@@ -36,10 +34,9 @@ pub type Tree {
   // The nodes before this one are in depth-first order, as a call tracer's are. That is, the parent
   // of each is on the way to the root from the node before it.
   pub readonly ordered_count: Size,
-}
+} where trunk < links.size()
   claim are_linked(@links.nodes())
-  claim every links in @links.nodes() { links.height < @ranks.size }
-  claim every height, rank in @ranks { height - length_of(rank) == skew.landing(height) }
+  claim every links in @links.nodes() { links.height < @jumps.size() }
   claim is_trunk(@links.nodes(), @trunk)
   claim @spine.fits(@links.nodes(), @trunk)
   claim is_depth_first(@links.nodes(), @ordered_count)
@@ -49,21 +46,16 @@ pub fn Tree.new(narrow_limit: NarrowLimit = most_narrow_nodes) -> Tree {
 
   var links = LinkStore.new(narrow_limit)
   links.push(Links { parent: root, jump: root, height: 0 })
-  Tree { links, ranks: [0], trunk: root, spine: Spine.new(), ordered_count: 1 }
-}
-
-fn length_of(rank: Rank) -> Size { (1 << Int(rank)) - 1 }
-
-// If the two jumps that lead down from the greatest height are equally long, the next height's jump
-// spans them both.
-fn next_rank(ranks: [Rank]) -> Rank {
-  last = ranks.size - 1
-  if ranks[last] == ranks[last - length_of(ranks[last])] { ranks[last] + 1 } else { 1 }
+  Tree { links, jumps: JumpLengths.new(), trunk: root, spine: Spine.new(), ordered_count: 1 }
 }
 
 // Claims count a walk's steps by this. They count the links that it reads too, so they'd notice if
 // it moved in some other way.
-pub inline fn Tree.step(self, node: Node, way: Way) -> Node { @links.follow(node, way) }
+pub inline fn Tree.step(self, node: Node, way: Way) -> Node {
+  proved require node < @size()
+
+  @links.follow(node, way)
+}
 
 // The number of nodes, including the root.
 pub fn Tree.size(self) -> Size { @links.size() }
@@ -97,10 +89,10 @@ pub inline fn Tree.add_child(edit self, parent: Node) -> Node {
   is_in_order = @ordered_count == node and @ancestor_up_to(node - 1, parent) == parent
 
   height = @links.height(parent) + 1
-  if height == @ranks.size { @ranks.push(next_rank(@ranks)) }
+  if height == @jumps.size() { @jumps.grow() }
 
   // A jump either goes to the parent, or spans the two jumps that lead down from there.
-  jump = if @ranks[height] == 1 { parent } else { @links.jump(@links.jump(parent)) }
+  jump = if @jumps.at(height) == 1 { parent } else { @links.jump(@links.jump(parent)) }
   proof child_is_linked(before, Links { parent, jump, height })
   @links.push(Links { parent, jump, height })
   @trunk = min(@trunk, parent)
@@ -125,17 +117,18 @@ pub inline fn Tree.ancestor(self, start: Node, height: Size) -> Node {
   if @spine.ancestor(start, height) is some(found) { return found }
 
   // The jumps get longer, until one would reach the target or pass it.
-  var node = start, level = @links.height(start), length = length_of(@ranks[level])
+  var node = start, level = @links.height(start), length = @jumps.at(level)
   while level - length > height {
-    invariant @is_at(start, level, node) and height <= level < @ranks.size
-    invariant length == skew.jump_length(level) and length == length_of(@ranks[level])
+    invariant @is_at(start, level, node) and height <= level
+    invariant length == skew.jump_length(level)
+    invariant length > 0 or level == 0
     invariant has_taken(steps - skew.steps_down(level, height), 0)
     decreases level
 
     proof step_stays_on_way(self, start, level, node)
     node = @step(node, to_jump)
     level -= length
-    length = length_of(@ranks[level])
+    length = @jumps.at(level)
   }
 
   var distance = level - height
@@ -162,7 +155,7 @@ pub inline fn Tree.ancestor(self, start: Node, height: Size) -> Node {
   }
 
   if distance == 0 { return node }
-  proof short_jump_has_route(@ranks[height + distance])
+  proof route.short_jump_has_route(height + distance)
   var rest = Route.find(length, distance)
   spec var length_left: Int = length
   spec var distance_left = distance
@@ -186,11 +179,13 @@ pub inline fn Tree.ancestor(self, start: Node, height: Size) -> Node {
 // Whether the nodes that a long jump passes over are numbered in a row, as they are if nothing else
 // was pushed between them. Short jumps aren't tried, since the answer would be hard to predict.
 inline fn Tree.is_unbroken(self, node: Node, length: Size) -> Bool {
+  proved require node < @size()
+
   length > 15 and node - @links.jump(node) == length
 }
 
 // The length of a node's jump, if that's unbroken. The caller knows the height, which saves a load.
-pub inline fn Tree.unbroken_length(self, node: Node, height: Size) -> Size? {
+pub inline fn Tree.unbroken_length(self, node: Node, height: Int) -> Size? {
   proved require node < @size(), height == @path(node).size
   claim if result is some(length) {
     0 < length <= height
@@ -198,7 +193,7 @@ pub inline fn Tree.unbroken_length(self, node: Node, height: Size) -> Size? {
       and @path(node) == @path(node - length) + range_list(node - length + 1, node + 1)
   }
 
-  length = length_of(@ranks[height])
+  length = @jumps.at(height)
   proof paths.links_of(@links.nodes(), node)
   proof if node - @links.nodes()[node].jump == length {
     paths.count_down_jump(@links.nodes(), node, length)
@@ -269,7 +264,7 @@ pub fn Tree.last_passing<E>(self, start: Node, passes: fn(Node) -> Bool fails E)
   // This is a binary search, so it tests no node twice. The prefetch also keeps the choice a
   // branch, which the processor can guess its way past while a value loads.
   var passing = root, failing = start
-  while @links.parent(failing) != passing {
+  while @links.parent(failing) > passing {
     invariant passing < failing <= start
     invariant (passing == root or passes(passing)) and not passes(failing)
     invariant @path(passing).is_prefix_of(@path(failing))
@@ -328,7 +323,7 @@ pub fn Tree.common_ancestor(self, first: Node, second: Node) -> Node {
 
     invariant Tree.step.calls.size + steps_left <= 9 * digits
     invariant links_read() + 4 * steps_left <= 15 * digits
-    decreases left
+    decreases left + right
 
     proof skew.parent_is_progress(level, floor)
     proof step_stays_on_way(self, first, level, left)
@@ -378,7 +373,7 @@ pub inline fn Tree.ancestor_of_range(self, oldest: Node, newest: Node) -> Node {
 // Removes the nodes that aren't on the way to the root from any of `tips`, and numbers the rest
 // afresh, in the same order. It replaces each tip by its new number.
 pub fn Tree.prune(edit self, edit tips: [Node]) -> Survivors {
-  require every tip in tips { tip < @size() }
+  proved require every tip in tips { tip < @size() }
   claim result.end == old @size() and result.count == @size()
   claim every node in 1..result.end { result.has(node) == (old self).leads_to(old tips, node) }
   claim @size() == 1 + range_list(1, old @size()).count(node => (old self).leads_to(old tips, node))
@@ -397,7 +392,7 @@ pub fn Tree.prune(edit self, edit tips: [Node]) -> Survivors {
 
   spec after = @links.nodes()
   proof copy_is_linked(before, after, survivors)
-  proof copy_keeps_heights(before, after, survivors, @ranks.size)
+  proof copy_keeps_heights(before, after, survivors, @jumps.size())
   proof copy_keeps_trunk(before, after, survivors, floor)
   proof copy_keeps_order(before, after, survivors, @ordered_count)
   proof copy_keeps_tips(before, after, survivors, tips)
@@ -420,12 +415,14 @@ pub fn Tree.prune(edit self, edit tips: [Node]) -> Survivors {
 fn move_down(edit links: LinkStore, survivors: Survivors) {
   proved require can_prune(links.nodes(), survivors)
   spec before = (old links).nodes()
+  claim links.size() == min(survivors.count, old links.size())
   claim is_copy(before, links.nodes(), survivors)
   claim links_read() <= 2 * (survivors.count - 1)
 
   proof numbers_keep_order(survivors)
   for (from, to) in survivors.moves() {
-    invariant identical(_rest.survivors, survivors) and links.size() == before.size
+    invariant identical(_rest.survivors, survivors)
+    invariant links.size() == old links.size()
     invariant links_read() <= 2 * (_rest.to - 1)
     invariant every node in 0..before.size {
       if survivors.has(node) {
@@ -437,6 +434,7 @@ fn move_down(edit links: LinkStore, survivors: Survivors) {
       }
     }
 
+    proof links_survive(before, survivors, from)
     parent = survivors.new_number(links.parent(from))
     jump = survivors.new_number(links.jump(from))
     links.set(to, Links { parent, jump, height: links.height(from) })
@@ -454,13 +452,16 @@ fn renumber(edit tips: [Node], survivors: Survivors) {
 
 // Returns the lowest node from `floor` up that has several children, or else the last node.
 fn lowest_fork(links: LinkStore, floor: Node) -> Node {
+  require floor < links.size()
   proved require is_trunk(links.nodes(), floor)
+  claim result < links.size()
   claim result >= floor and is_trunk(links.nodes(), result)
   claim links_read() < links.size() - floor
 
   var lowest = links.size() - 1
   for node in floor + 1..links.size() {
-    invariant floor <= lowest < links.size() and links_read() < node - floor
+    invariant lowest < links.size()
+    invariant lowest >= floor and links_read() < node - floor
     invariant every done in floor + 1..node {
       links.nodes()[done].parent == done - 1 or links.nodes()[done].parent >= lowest
     }
@@ -474,13 +475,13 @@ fn lowest_fork(links: LinkStore, floor: Node) -> Node {
 
 // Gives back the memory that only removed nodes needed.
 pub fn Tree.shrink_to_fit(edit self) {
-  claim @size() == old @size() and @saved_reads() == (old self).saved_reads()
+  claim @size() == old @size()
+  claim @saved_reads() == (old self).saved_reads()
   claim every node: Node { @path(node) == (old self).path(node) }
 
   @links.shrink_to_fit()
   @spine.shrink_to_fit()
-  @ranks.truncate(@links.size())  // No height is as great as the number of nodes.
-  @ranks.shrink_to_fit()
+  @jumps.shrink_to(@links.size())  // No height is as great as the number of nodes.
 }
 
 // The claims above are written in terms of these definitions.

@@ -234,10 +234,6 @@ proof fn step_stays_on_way(tree: Tree, start: Int, height: Int, node: Int) {
   paths.links_of(tree.links.nodes(), node)
 }
 
-proof fn short_jump_has_route(rank: Rank) {
-  claim length_of(rank) > route.longest_jump or route.is_jump_length(length_of(rank))
-}
-
 // Two nodes that are level and apart have paths that stay apart from there up.
 proof fn parted_paths_stay_apart(
   tree: Tree,
