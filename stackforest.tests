@@ -70,6 +70,24 @@ test "a test may also be monotone the other way, and then the top is the last to
   expect forest.last_passing(stack, n => n >= 5) is none
 }
 
+// The claim counts a helper's calls, so this is what would notice a call that went round it.
+test "a search runs the caller's test at most three times for each binary digit of the size" {
+  var forest = Forest<Int>.new(), stack = Stack<Int>.empty()
+  for size in 1..=130 {
+    stack = forest.push(stack, size)
+    for limit in 0..=size {
+      var tested = List<Int>()
+      found = forest.last_passing(stack, n => {
+        tested.push(n)
+        n <= limit
+      })
+
+      expect forest.size(found else Stack.empty()) == limit
+      expect tested.size <= 3 * size.bit_width() and Set.of(tested).size == tested.size
+    }
+  }
+}
+
 test "a search passes on its test's failure" {
   var forest = Forest<Text>.new()
   stack = forest.pushed(Stack.empty(), ["1", "two"])
@@ -174,6 +192,40 @@ test "every call refuses a handle from before a sweep, and changes nothing" {
   expect forest.to_list(stale) fails UnknownStack {}
   expect forest.sweep([fresh, stale]) fails UnknownStack {}
   expect forest.entry_count() == 3 and forest.to_list(fresh) == [1, 2, 3]
+}
+
+test "a copy accepts the handles from before it was made, even once the original is swept" {
+  var original = Forest<Text>.new()
+  stale = original.pushed(Stack.empty(), ["a"])
+  early = original.pushed(original.sweep([stale])[0], ["b"])
+  copied = copy original
+  late = original.push(early, "c")
+  replacement = original.sweep([late])[0]
+  expect not original.has(early)
+  expect copied.to_list(early) == ["a", "b"] and copied.entry_count() == 2
+  expect not copied.has(stale) and not copied.has(late) and not copied.has(replacement)
+}
+
+test "the original doesn't see a copy's pushes or sweeps" {
+  var original = Forest<Text>.new()
+  early = original.pushed(Stack.empty(), ["a", "b"])
+  var copied = copy original
+  late = copied.push(early, "c")
+  replacement = copied.sweep([copied.truncate(late, 1)])[0]
+  expect copied.to_list(replacement) == ["a"] and not copied.has(early)
+  expect original.to_list(early) == ["a", "b"] and original.entry_count() == 2
+  expect not original.has(late) and not original.has(replacement)
+}
+
+test "handles still work at the highest ids" {
+  var forest = Forest<Int> {
+    ..Forest<Int>.new(),
+    retired_ids: Int.max_value() - Size.largest() - 2,
+  }
+
+  stale = forest.pushed(Stack.empty(), [1, 2])
+  stack = forest.push(forest.sweep([stale])[0], 3)
+  expect forest.to_list(stack) == [1, 2, 3] and not forest.has(stale)
 }
 
 unique type Ticket { number: Int }

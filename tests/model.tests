@@ -29,6 +29,7 @@ type Step =
 
 // Every handle is checked after every step, so the time grows with the square of their number.
 type Steps = List<Step> where it.size <= 64
+type FewSteps = List<Step> where it.size <= 12
 
 fn World.picked(self, pick: Pick) -> Held { @held[@held.size - 1 - Int(pick) % @held.size] }
 
@@ -107,19 +108,38 @@ fn World.check(self) {
   }
 }
 
+fn World.run(edit self, steps: [Step]) {
+  for step in steps {
+    match step {
+      :push(pick, value, count) => @push(@picked(pick), value, count)
+      :pop(pick) => @pop(@picked(pick))
+      :truncate(pick, size) => @truncate(@picked(pick), size)
+      :search(pick, limit) => @search(@picked(pick), limit)
+      :shared_base(picks) => @shared_base(picks.map(pick => @picked(pick)))
+      :sweep(picks) => @sweep(picks.map(pick => @picked(pick)))
+    }
+
+    @check()
+  }
+}
+
 test "every handle reads what a list of its own would" (steps: Steps) {
   set_time_limit(120s)
   var world = World {}
-  for step in steps {
-    match step {
-      :push(pick, value, count) => world.push(world.picked(pick), value, count)
-      :pop(pick) => world.pop(world.picked(pick))
-      :truncate(pick, size) => world.truncate(world.picked(pick), size)
-      :search(pick, limit) => world.search(world.picked(pick), limit)
-      :shared_base(picks) => world.shared_base(picks.map(pick => world.picked(pick)))
-      :sweep(picks) => world.sweep(picks.map(pick => world.picked(pick)))
-    }
+  world.run(steps)
+}
 
-    world.check()
-  }
+test "a copy of a forest and its original each go on from the same handles" (
+  before: FewSteps,
+  on_original: FewSteps,
+  on_copy: FewSteps,
+) {
+  set_time_limit(120s)
+  var original = World {}
+  original.run(before)
+  var copied = copy original
+  original.run(on_original)
+  copied.check()
+  copied.run(on_copy)
+  original.check()
 }
