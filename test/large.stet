@@ -6,6 +6,8 @@ import stackforest { Forest, Stack }
 const trunk_size = 2_000_000
 const branch_count = 10_000
 const branch_size = 200
+const base_size = 1000
+const arm_size = 1_000_000
 const query_count = 200_000
 
 // A stack of the numbers from 0 up, whose lowest `fork` entries are the trunk's.
@@ -13,9 +15,18 @@ data Branch { stack: Stack<Int>, fork: Int }
 
 fn Branch.size(self) -> Int { @fork + branch_size }
 
-fn timed<E>(name: Str, count: Int, work: fn() fails E) fails E {
+// Each part takes under a second. The limit is only there to tell a slow machine from a slow walk.
+const time_limit = 30s
+
+// Does a round of work many times, and prints the time for each item.
+fn timed<E>(name: Str, rounds: Int, items_per_round: Int, work: fn() fails E) fails E {
   start = Clock.monotonic()
-  work()
+  for round in 0..rounds {
+    work()
+    if round % 1024 == 0 and Clock.monotonic() - start > time_limit { panic("{name} is too slow") }
+  }
+
+  count = rounds * items_per_round
   nanoseconds = (Clock.monotonic() - start).micros() * 1000 / count
   Console.print("{name}: {nanoseconds} ns each, {count.with_commas()} times")
 }
@@ -38,53 +49,37 @@ fn grow(edit forest: Forest<Int>, edit rng: random.Rng) -> List<Branch> {
 }
 
 fn query(forest: Forest<Int>, branches: [Branch], edit rng: random.Rng) {
-  timed(
-    "get",
-    query_count,
-    () => for _ in 0..query_count {
-      branch = branches[rng.below(branches.size)]
-      depth = rng.below(branch.size())
-      if forest.get(branch.stack, depth) != depth { panic("get read the wrong entry") }
-    },
-  )
+  timed("get", query_count, 1, () => {
+    branch = branches[rng.below(branches.size)]
+    depth = rng.below(branch.size())
+    if forest.get(branch.stack, depth) != depth { panic("get read the wrong entry") }
+  })
 
-  timed(
-    "truncate",
-    query_count,
-    () => for _ in 0..query_count {
-      branch = branches[rng.below(branches.size)]
-      size = rng.below(branch.size())
-      if forest.size(forest.truncate(branch.stack, size)) != size { panic("truncate missed") }
-    },
-  )
+  timed("truncate", query_count, 1, () => {
+    branch = branches[rng.below(branches.size)]
+    size = rng.below(branch.size())
+    if forest.size(forest.truncate(branch.stack, size)) != size { panic("truncate missed") }
+  })
 
-  timed(
-    "last_passing",
-    query_count,
-    () => for _ in 0..query_count {
-      branch = branches[rng.below(branches.size)]
-      limit = rng.below(branch.size())
-      found = forest.last_passing(branch.stack, n => n <= limit) else panic("nothing passed")
-      if forest.top(found) != limit { panic("last_passing found the wrong entry") }
-    },
-  )
+  timed("last_passing", query_count, 1, () => {
+    branch = branches[rng.below(branches.size)]
+    limit = rng.below(branch.size())
+    found = forest.last_passing(branch.stack, n => n <= limit) else panic("nothing passed")
+    if forest.top(found) != limit { panic("last_passing found the wrong entry") }
+  })
 
-  timed(
-    "shared_base",
-    query_count,
-    () => for _ in 0..query_count {
-      first = branches[rng.below(branches.size)]
-      second = branches[rng.below(branches.size)]
-      expected = if first == second { first.size() } else { min(first.fork, second.fork) }
-      base = forest.shared_base([first.stack, second.stack])
-      if forest.size(base) != expected { panic("shared_base found the wrong entry") }
-    },
-  )
+  timed("shared_base", query_count, 1, () => {
+    first = branches[rng.below(branches.size)]
+    second = branches[rng.below(branches.size)]
+    expected = if first == second { first.size() } else { min(first.fork, second.fork) }
+    base = forest.shared_base([first.stack, second.stack])
+    if forest.size(base) != expected { panic("shared_base found the wrong entry") }
+  })
 }
 
 fn sweep(edit forest: Forest<Int>, keep: [Branch]) {
   var kept = List<Stack<Int>>()
-  timed("sweep, per entry", forest.entry_count(), () => {
+  timed("sweep, per entry", 1, forest.entry_count(), () => {
     kept = forest.sweep(keep.map(branch => branch.stack))
   })
 
@@ -98,12 +93,56 @@ fn sweep(edit forest: Forest<Int>, keep: [Branch]) {
   if whole != List.filled_by(keep[0].size(), n => n) { panic("a replacement reads differently") }
 }
 
+// Two stacks that each go a million entries above their base. If they grow in turn, their entries
+// aren't in depth-first order, so the base is found in another way.
+fn fork_deeply(edit rng: random.Rng, in_turn: Bool) {
+  var forest = Forest<Int>.new(), base = Stack<Int>.empty()
+  for n in 0..base_size { base = forest.push(base, n) }
+  var arms = [base, base]
+  for n in 0..2 * arm_size {
+    edit arm = arms[if in_turn { n % 2 } else { n / arm_size }]
+    arm = forest.push(arm, n)
+  }
+
+  order = if in_turn { "in turn" } else { "depth first" }
+  timed("truncate twice and shared_base, {order}", query_count, 1, () => {
+    left = forest.truncate(arms[0], base_size + rng.below(arm_size))
+    right = forest.truncate(arms[1], base_size + rng.below(arm_size))
+    if forest.shared_base([left, right]) != base { panic("shared_base missed a deep fork") }
+  })
+
+  // A sweep that walked down from each of these handles would take hours.
+  sizes = List.filled_by(query_count, _ => base_size + rng.below(arm_size))
+  keep = sizes.map(size => forest.truncate(arms[0], size))
+  var kept = List<Stack<Int>>()
+  timed("sweep, per deep handle, {order}", 1, keep.size, () => { kept = forest.sweep(keep) })
+  if forest.entry_count() != sizes.max() { panic("the count is wrong") }
+  if kept.map(stack => forest.size(stack)) != sizes { panic("a replacement has the wrong size") }
+}
+
+// Each sweep has only two entries to look at, above the millions that all the stacks share.
+fn sweep_often() {
+  var forest = Forest<Int>.new(), stack = Stack<Int>.empty()
+  for n in 0..trunk_size { stack = forest.push(stack, n) }
+  timed("push twice and sweep", query_count, 1, () => {
+    _ = forest.push(stack, -1)
+    stack = forest.sweep([forest.push(stack, forest.size(stack))])[0]
+  })
+
+  expected = List.filled_by(trunk_size + query_count, n => n)
+  if forest.to_list(stack) != expected { panic("the swept stack reads differently") }
+  if forest.entry_count() != expected.size { panic("the count is wrong") }
+}
+
 fn main() {
   var forest = Forest<Int>.new(), rng = random.new(1), branches = List<Branch>()
-  timed("push", trunk_size + branch_count * branch_size, () => {
+  timed("push", 1, trunk_size + branch_count * branch_size, () => {
     branches = grow(edit forest, edit rng)
   })
 
   query(forest, branches, edit rng)
   sweep(edit forest, branches[..branch_count / 2])
+  fork_deeply(edit rng, in_turn: true)
+  fork_deeply(edit rng, in_turn: false)
+  sweep_often()
 }
