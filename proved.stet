@@ -61,3 +61,19 @@ pub fn change_new_forest(changes: [Change]) -> Work {
 pub fn last_in_set(forest: Forest<Int>, stack: Stack<Int>, passing: Set<Int>) -> Stack<Int>? {
   forest.last_passing(stack, value => passing.has(value))
 }
+
+// A test may use the forest too, which doesn't count against the search's own bounds.
+pub fn last_with_depth(forest: Forest<Int>, stack: Stack<Int>, other: Stack<Int>) -> Stack<Int>? {
+  forest.last_passing(
+    stack,
+    depth => forest.get(other, depth) is not none
+      and forest.last_passing(other, value => value <= depth) is not none,
+  )
+}
+
+// Two handles are equal just if they have the same entries. So a handle that's named twice in a
+// sweep gets the same replacement twice.
+pub proof fn handles_are_unique(forest: Forest<Text>, first: Stack<Text>, second: Stack<Text>) {
+  require forest.has(first), forest.has(second)
+  claim (first == second) == (forest.entries(first) == forest.entries(second))
+}
