@@ -77,14 +77,6 @@ pub proof fn path_to_member(nodes: [Links], node: Int, at: Int) {
   if at < path_in(nodes, node).size - 1 { path_to_member(nodes, nodes[node].parent, at) }
 }
 
-pub proof fn paths_outlast_push(nodes: [Links], links: Links, node: Int) {
-  require node < nodes.size
-  decreases node
-  claim path_in(nodes + [links], node) == path_in(nodes, node)
-
-  if node > 0 and nodes[node].parent < node { paths_outlast_push(nodes, links, nodes[node].parent) }
-}
-
 // In depth-first order, the nodes above any one come right after it.
 pub proof fn between_is_above(nodes: [Links], end: Int, low: Int, between: Int, high: Int) {
   require are_linked(nodes), is_depth_first(nodes, end)
@@ -92,23 +84,7 @@ pub proof fn between_is_above(nodes: [Links], end: Int, low: Int, between: Int, 
   decreases high
   claim is_on_way(nodes, low, between)
 
-  if between < high {
-    links_of(nodes, high)
-    path_ends_at_node(nodes, low)
-    prove is_on_way(nodes, low, nodes[high].parent)
-    prove is_on_way(nodes, nodes[high].parent, high - 1)
-    between_is_above(nodes, end, low, between, high - 1)
-  }
-}
-
-// On the trunk, a node's number is its height, and no other node is as low.
-pub proof fn height_on_trunk(nodes: [Links], trunk: Int, node: Int) {
-  require are_linked(nodes), is_trunk(nodes, trunk), 0 <= node < nodes.size
-  decreases node
-  claim if node <= trunk { nodes[node].height == node } else { nodes[node].height > trunk }
-
-  links_of(nodes, node)
-  if node > 0 { height_on_trunk(nodes, trunk, nodes[node].parent) }
+  if between < high { between_is_above(nodes, end, low, between, high - 1) }
 }
 
 pub proof fn path_has_parents(nodes: [Links], tip: Int, node: Int) {
@@ -137,13 +113,7 @@ pub proof fn path_rises_from(nodes: [Links], low: Int, high: Int) {
     path_in(nodes, high)[depth] > low
   }
 
-  links_of(nodes, high)
-  links_of(nodes, low)
-  if nodes[low].height < nodes[high].height {
-    path_rises_from(nodes, low, nodes[high].parent)
-  } else {
-    path_ends_at_node(nodes, low)
-  }
+  if nodes[low].height < nodes[high].height { path_rises_from(nodes, low, nodes[high].parent) }
 }
 
 // If a jump passes over as many numbers as heights, then the nodes on its way are numbered in a
@@ -155,7 +125,6 @@ pub proof fn count_down_jump(nodes: [Links], node: Int, distance: Int) {
   claim path_in(nodes, node)
     == path_in(nodes, node - distance) + range_list(node - distance + 1, node + 1)
 
-  links_of(nodes, node)
   count_down(nodes, nodes[node].jump, node, distance)
 }
 
@@ -167,8 +136,6 @@ proof fn count_down(nodes: [Links], low: Int, high: Int, distance: Int) {
     == path_in(nodes, high - distance) + range_list(high - distance + 1, high + 1)
 
   if distance > 0 {
-    links_of(nodes, high)
-    links_of(nodes, low)
     path_rises_from(nodes, low, nodes[high].parent)
     count_down(nodes, low, high - 1, distance - 1)
   }

@@ -101,7 +101,6 @@ proof fn steps_down_are_at_most(height: Int, target: Int, floor: Int) {
     if landing(height) >= target {
       steps_down_are_at_most(landing(height), target, floor)
     } else {
-      parent_is_progress(height, floor)
       steps_down_are_at_most(height - 1, target, max(floor, landing(height)))
     }
   }

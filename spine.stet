@@ -1,6 +1,8 @@
 // One path up from the root, which a sweep chooses to be shared by as many stacks as it can. Each
 // node knows how much of it is its own path too, so a read that low down needs no walk.
 
+part proofs/spine
+
 import ./links { LinkStore, Links, Node, links_read, most_narrow_nodes, root }
 import ./paths { are_linked, is_trunk, path_in }
 
@@ -150,79 +152,4 @@ spec fn Spine.has_forks(self, tree: [Links], end: Int) -> Bool {
     is_on_path = height < @nodes.size and @nodes[height] == node
     parent < end and @forks[node] == if is_on_path { height } else { @forks[parent] }
   }
-}
-
-proof fn trunk_starts_spine(spine: Spine, tree: [Links], trunk: Int) {
-  require are_linked(tree), is_trunk(tree, trunk), spine.starts_with_trunk(trunk)
-  claim spine.nodes.size > trunk + 1 or spine.is_a_path(tree, trunk + 1)
-  claim spine.has_forks(tree, trunk + 1) and tree[trunk].height == trunk
-
-  prove every node in 0..trunk + 1 { tree[node].height == node } by {
-    paths.height_on_trunk(tree, trunk, node)
-  }
-}
-
-pub proof fn spine_starts_with_trunk(spine: Spine, tree: [Links], trunk: Int, top: Int) {
-  require are_linked(tree), is_trunk(tree, trunk), spine.fits(tree, trunk), 0 <= top <= trunk
-  decreases top
-  claim spine.is_empty() or spine.starts_with_trunk(top)
-
-  if not spine.is_empty() {
-    if top > 0 { spine_starts_with_trunk(spine, tree, trunk, top - 1) }
-    paths.height_on_trunk(tree, trunk, top)
-    prove spine.nodes[top] == top by {
-      height_on_spine(spine, tree, top)
-      paths.height_on_trunk(tree, trunk, spine.nodes[top])
-    }
-  }
-}
-
-proof fn height_on_spine(spine: Spine, tree: [Links], height: Int) {
-  require are_linked(tree), spine.is_a_path(tree, tree.size), 0 <= height < spine.nodes.size
-  decreases height
-  claim tree[spine.nodes[height]].height == height
-
-  paths.links_of(tree, spine.nodes[height])
-  if height > 0 { height_on_spine(spine, tree, height - 1) }
-}
-
-pub proof fn child_fits(before: Spine, after: Spine, tree: [Links], links: Links, trunk: Int) {
-  require before.fits(tree, trunk), links.parent < tree.size, after.has_added(before, links.parent)
-  claim after.fits(tree + [links], trunk)
-}
-
-pub spec fn Spine.has_added(self, before: Spine, parent: Int) -> Bool {
-  @nodes == before.nodes
-    and @forks
-      == if before.forks.get(parent) is some(fork) { before.forks + [fork] } else { before.forks }
-}
-
-// Up to its fork, a node's path is the spine's.
-pub proof fn spine_is_on_way(spine: Spine, tree: [Links], trunk: Int, start: Node, height: Size) {
-  require are_linked(tree), spine.fits(tree, trunk), trunk >= 0, start < tree.size
-  decreases start
-  claim spine.is_right_about(tree, start, height)
-
-  if not spine.is_empty() {
-    paths.links_of(tree, start)
-    if start != root {
-      spine_is_on_way(spine, tree, trunk, tree[start].parent, height)
-    }
-  }
-}
-
-pub spec fn Spine.is_right_about(self, tree: [Links], start: Int, height: Size) -> Bool {
-  if @forks.get(start) is some(fork) and height <= fork {
-    height < @nodes.size
-      and @nodes[height] <= start
-      and height <= path_in(tree, start).size
-      and path_in(tree, @nodes[height]) == path_in(tree, start)[..height]
-  } else {
-    true
-  }
-}
-
-proof fn sum_of_bits(counts: [u32]) {
-  require every count in counts { count <= 1 }
-  claim counts.sum() <= counts.size
 }

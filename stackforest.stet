@@ -387,8 +387,6 @@ fn move_values<T: Owned>(edit values: List<T>, survivors: Survivors) {
 
   proof numbers_keep_order(survivors)
   for (from, to) in survivors.moves() {
-    invariant identical(_rest.survivors, survivors) and _rest.to > 0
-    invariant values.size == old values.size
     invariant every node in 1..survivors.end {
       if survivors.has(node) {
         number = survivors.kept_below(node)

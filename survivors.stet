@@ -95,10 +95,7 @@ inline fn pass_marks_down(
   claim links_read() + later <= nodes_from(links, floor + max(64 * at, 1))
 
   var marks = blocks[at].marks
-  if marks == 0 {
-    proof skip_unmarked(links.nodes(), tips, floor, bits_of(blocks), max(64 * at, 1), 64 * at + 64)
-    return
-  }
+  if marks == 0 { return }
 
   // Going straight to each mark is three times slower, since each then waits for the last.
   prove with_marks(blocks, at, marks) == blocks
@@ -115,29 +112,15 @@ inline fn pass_marks_down(
 
     spec before = with_marks(blocks, at, marks)
     prove bits_of(before)[64 * at + bit] == has_bit(marks, bit)
-    if (marks >> bit) & 1 == 0 {
-      proof skip_unmarked(
-        links.nodes(),
-        tips,
-        floor,
-        bits_of(before),
-        64 * at + bit,
-        64 * at + bit + 1,
-      )
-      continue
-    }
+    if (marks >> bit) & 1 == 0 { continue }
 
     proof pass_one_mark(links.nodes(), tips, floor, bits_of(before), 64 * at + bit)
     parent = links.parent(floor + 64 * at + bit) - floor
     if parent >= 64 * at { marks |= u64(1) << (parent % 64) } else { mark(edit blocks, parent) }
-    prove with_marks(blocks, at, marks) == with_bit(before, parent)
     proof one_more_bit(before, parent)
   }
 
-  prove with_marks(blocks, at, marks).size == blocks.size
-  spec last = with_marks(blocks, at, marks)
   blocks[at].marks = marks
-  prove blocks == last
 }
 
 inline fn mark(edit blocks: [Block], offset: Size) {
@@ -146,8 +129,6 @@ inline fn mark(edit blocks: [Block], offset: Size) {
   claim bits_of(blocks) == bits_of(old blocks).with_item_at(offset, true)
 
   blocks[offset / 64].marks |= u64(1) << (offset % 64)
-  prove blocks == with_bit(old blocks, offset)
-  proof one_more_bit(old blocks, offset)
 }
 
 // Fills in each block's `kept_before`, and returns the number of survivors.
@@ -159,12 +140,7 @@ fn count_marks(edit blocks: [Block], floor: Node) -> Size {
 
   var count = floor
   for at in 0..blocks.size {
-    invariant count <= floor + 64 * at
     invariant count == floor + set_below(bits, 64 * at)
-    invariant every other in 0..blocks.size { blocks[other].marks == (old blocks)[other].marks }
-    invariant every done in 0..at {
-      blocks[done].kept_before == floor + set_below(bits, 64 * done)
-    }
 
     proof count_whole_block(old blocks, at)
     blocks[at].kept_before = count
@@ -199,12 +175,7 @@ pub fn Survivors.moves(self) -> Moves {
   claim every node in 0..result.to { @has(node) and @kept_below(node) == node }
 
   var at: Size = 0
-  while at < @blocks.size - 1 and @blocks[at].marks == u64.max_value() {
-    invariant at < @blocks.size and every offset in 0..64 * at { bits_of(@blocks)[offset] }
-
-    proof run_of_ones(@blocks, at)
-    at += 1
-  }
+  while at < @blocks.size - 1 and @blocks[at].marks == u64.max_value() { at += 1 }
 
   marks = @blocks[at].marks
   bit = (~marks).trailing_zeros()
@@ -219,6 +190,7 @@ pub fn Survivors.moves(self) -> Moves {
   }
 }
 
+// The survivors that have yet to move, from the lowest up.
 pub type Moves {
   pub readonly survivors: read Survivors,
   // The next survivor is in this block, from this bit on, or else in a later block.
@@ -244,8 +216,6 @@ pub Moves is Iterator {
 
     if @to >= @survivors.count { return none }
     while @unvisited == 0 {
-      invariant is_rest_of_block(@survivors.blocks, @at, @bit, @unvisited)
-      invariant @to == @survivors.floor + set_below(bits_of(@survivors.blocks), 64 * @at + @bit)
       decreases @survivors.blocks.size - @at
 
       proof first_unvisited(@survivors.blocks, @at, @bit, @unvisited)
@@ -256,11 +226,6 @@ pub Moves is Iterator {
 
     proof first_unvisited(@survivors.blocks, @at, @bit, @unvisited)
     bit = @unvisited.trailing_zeros()
-    proof counts_only_grow(
-      bits_of(@survivors.blocks),
-      64 * @at + bit + 1,
-      64 * @survivors.blocks.size,
-    )
     @bit = proof_only(bit + 1)
     @unvisited &= @unvisited - 1
     @to += 1
@@ -301,8 +266,6 @@ pub proof fn numbers_keep_order(survivors: Survivors) {
     every node in 0..later {
       survivors.kept_below(node) + Int(survivors.has(node)) <= survivors.kept_below(later)
     }
-  } by {
-    later_has_more_below(survivors, node, later)
   }
 
   claim every number in 0..survivors.count {
@@ -311,13 +274,10 @@ pub proof fn numbers_keep_order(survivors: Survivors) {
   } by {
     number_is_taken(survivors, number, survivors.end)
   }
-
-  all_are_below_end(survivors)
 }
 
 pub proof fn count_is_of_survivors(survivors: Survivors) {
   claim survivors.count == 1 + range_list(1, survivors.end).count(node => survivors.has(node))
 
-  all_are_below_end(survivors)
   count_up_to(survivors, survivors.end)
 }

@@ -99,7 +99,6 @@ pub inline fn Tree.add_child(edit self, parent: Node) -> Node {
   @spine.add_child(parent)
   if is_in_order { @ordered_count += 1 }
   proof push_keeps_order(before, Links { parent, jump, height }, @ordered_count)
-  proof spine.child_fits(old @spine, @spine, before, Links { parent, jump, height }, @trunk)
   node
 }
 
@@ -119,13 +118,12 @@ pub inline fn Tree.ancestor(self, start: Node, height: Size) -> Node {
   // The jumps get longer, until one would reach the target or pass it.
   var node = start, level = @links.height(start), length = @jumps.at(level)
   while level - length > height {
+    // The walk never reads a height, but always knows the one that it's at.
     invariant @is_at(start, level, node) and height <= level
     invariant length == skew.jump_length(level)
-    invariant length > 0 or level == 0
     invariant has_taken(steps - skew.steps_down(level, height), 0)
     decreases level
 
-    proof step_stays_on_way(self, start, level, node)
     node = @step(node, to_jump)
     level -= length
     length = @jumps.at(level)
@@ -141,7 +139,7 @@ pub inline fn Tree.ancestor(self, start: Node, height: Size) -> Node {
 
   // From there they get shorter, since a parent's jump is half as long as one that passes over it.
   while length > route.longest_jump and distance > 0 {
-    invariant @is_at(start, height + distance, node)
+    // What's left is within this node's jump, or within that and a second one of the same length.
     invariant skew.is_closing_in(height + distance, length, distance)
     invariant has_taken(steps - skew.steps_down(height + distance, height), looks)
     decreases distance
@@ -157,11 +155,12 @@ pub inline fn Tree.ancestor(self, start: Node, height: Size) -> Node {
   if distance == 0 { return node }
   proof route.short_jump_has_route(height + distance)
   var rest = Route.find(length, distance)
+
+  // A route takes the steps that the loop above would, so the proof goes on counting down.
   spec var length_left: Int = length
   spec var distance_left = distance
   while not rest.is_done() {
     invariant @is_at(start, height + distance_left, node)
-    invariant skew.is_closing_in(height + distance_left, length_left, distance_left)
     invariant rest.leads(length_left, distance_left)
     invariant has_taken(steps - skew.steps_down(height + distance_left, height), looks)
 
@@ -194,7 +193,6 @@ pub inline fn Tree.unbroken_length(self, node: Node, height: Int) -> Size? {
   }
 
   length = @jumps.at(height)
-  proof paths.links_of(@links.nodes(), node)
   proof if node - @links.nodes()[node].jump == length {
     paths.count_down_jump(@links.nodes(), node, length)
   }
@@ -212,7 +210,7 @@ pub inline fn Tree.ancestor_up_to(self, start: Node, limit: Node) -> Node {
   claim links_read() <= 2 * (@height(start) - @height(result))
 
   proof if start != root { skew.walks_are_logarithmic(@height(start)) }
-  spec var floor = 0
+  spec var floor = 0  // The walk has learned that it needn't go below this height.
   spec var steps = 0
   var node = start
   @links.prefetch_from(node)
@@ -386,7 +384,6 @@ pub fn Tree.prune(edit self, edit tips: [Node]) -> Survivors {
   spec before = @links.nodes()
   floor = min(@trunk, tips.min() else root)
   proof spine.spine_starts_with_trunk(@spine, before, @trunk, floor)
-  prove is_trunk(before, floor)
   survivors = Survivors.find(@links, tips, floor)
   move_down(edit @links, survivors)
 
@@ -395,13 +392,7 @@ pub fn Tree.prune(edit self, edit tips: [Node]) -> Survivors {
   proof copy_keeps_heights(before, after, survivors, @jumps.size())
   proof copy_keeps_trunk(before, after, survivors, floor)
   proof copy_keeps_order(before, after, survivors, @ordered_count)
-  proof copy_keeps_tips(before, after, survivors, tips)
   proof count_is_of_survivors(survivors)
-  proof count_same(
-    range_list(1, survivors.end),
-    node => survivors.has(node),
-    node => (old self).leads_to(old tips, node),
-  )
 
   @ordered_count = survivors.new_number(@ordered_count)
   @trunk = lowest_fork(@links, floor)
@@ -460,12 +451,6 @@ fn lowest_fork(links: LinkStore, floor: Node) -> Node {
 
   var lowest = links.size() - 1
   for node in floor + 1..links.size() {
-    invariant lowest < links.size()
-    invariant lowest >= floor and links_read() < node - floor
-    invariant every done in floor + 1..node {
-      links.nodes()[done].parent == done - 1 or links.nodes()[done].parent >= lowest
-    }
-
     parent = links.parent(node)
     if parent != node - 1 { lowest = min(lowest, parent) }
   }

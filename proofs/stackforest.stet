@@ -81,7 +81,6 @@ proof fn sweep_keeps_just_reached<T: Owned>(
   claim every entry in 1..survivors.count { after.is_in_any(replacements, entry) } by {
     numbers_keep_order(survivors)
     prove survivors.old_number(entry) > 0
-    prove before.is_in_any(keep, survivors.old_number(entry))
   }
 
   count_is_of_survivors(survivors)

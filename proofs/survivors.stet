@@ -36,24 +36,11 @@ spec fn with_bit(blocks: [Block], offset: Int) -> [Block] {
 proof fn no_bits_at_first(blocks: [Block]) {
   require every block in blocks { block.marks == 0 }
   claim every is_set in bits_of(blocks) { not is_set }
-
-  zero_has_no_bits()
-}
-
-proof fn bit_of_or(marks: u64, set: Int, other: Int) {
-  require 0 <= set < 64, 0 <= other < 64
-  claim has_bit(marks | (u64(1) << set), other) == (other == set or has_bit(marks, other)) by bits
 }
 
 proof fn one_more_bit(blocks: [Block], offset: Int) {
   require 0 <= offset < 64 * blocks.size
   claim bits_of(with_bit(blocks, offset)) == bits_of(blocks).with_item_at(offset, true)
-
-  prove every other in 0..64 * blocks.size {
-    bits_of(with_bit(blocks, offset))[other] == (other == offset or bits_of(blocks)[other])
-  } by {
-    bit_of_or(blocks[offset / 64].marks, offset % 64, other % 64)
-  }
 }
 
 proof fn count_one_more(marks: u64, bit: Int) {
@@ -120,14 +107,6 @@ proof fn tips_start_marking(nodes: [Links], tips: [Node], floor: Int, bits: [Boo
   }
 
   claim is_marked_down_to(nodes, tips, floor, bits, bits.size)
-
-  prove every tip in tips { tip == floor or path_in(nodes, tip).has(tip) }
-}
-
-proof fn skip_unmarked(nodes: [Links], tips: [Node], floor: Int, bits: [Bool], from: Int, to: Int) {
-  require is_marked_down_to(nodes, tips, floor, bits, to), 0 <= from, to <= bits.size
-  require every offset in from..to { not bits[offset] }
-  claim is_marked_down_to(nodes, tips, floor, bits, from)
 }
 
 proof fn pass_one_mark(nodes: [Links], tips: [Node], floor: Int, bits: [Bool], offset: Int) {
@@ -143,15 +122,12 @@ proof fn pass_one_mark(nodes: [Links], tips: [Node], floor: Int, bits: [Bool], o
   )
 
   node = floor + offset
-  prove node < nodes.size and leads_to(nodes, tips, node)
   if nodes[node].parent > floor {
     prove every tip in tips {
       if path_in(nodes, tip).has(node) { path_in(nodes, tip).has(nodes[node].parent) }
     } by {
       paths.path_has_parents(nodes, tip, node)
     }
-
-    prove leads_to(nodes, tips, nodes[node].parent)
   }
 }
 
@@ -222,21 +198,6 @@ spec fn is_rest_of_block(blocks: [Block], at: Int, bit: Int, unvisited: u64) -> 
   }
 }
 
-proof fn lowest_zero(marks: u64, bit: Int) {
-  require 0 <= bit < 64
-  claim bit >= (~marks).trailing_zeros() or has_bit(marks, bit) by bits
-  claim has_bit(marks & (marks +% 1), bit)
-    == (bit >= (~marks).trailing_zeros() and has_bit(marks, bit)) by bits
-}
-
-proof fn lowest_one(marks: u64, bit: Int) {
-  require 0 <= bit < 64
-  claim bit >= marks.trailing_zeros() or not has_bit(marks, bit) by bits
-  claim marks == 0
-    or has_bit(marks & (marks - 1), bit)
-      == (bit > marks.trailing_zeros() and has_bit(marks, bit)) by bits
-}
-
 proof fn run_of_ones(blocks: [Block], at: Int) {
   require 0 <= at < blocks.size
 
@@ -244,17 +205,13 @@ proof fn run_of_ones(blocks: [Block], at: Int) {
   spec length = (~marks).trailing_zeros()
   claim marks != u64.max_value() or length == 64
   claim not bits_of(blocks)[64 * at] or length > 0
-  claim every offset in 64 * at..64 * at + length { bits_of(blocks)[offset] } by {
-    lowest_zero(marks, offset - 64 * at)
-  }
+  claim every offset in 64 * at..64 * at + length { bits_of(blocks)[offset] }
 
   claim is_rest_of_block(blocks, at, length, marks & (marks +% 1))
 
   prove bits_of(blocks)[64 * at] == has_bit(marks, 0)
   prove every bit in 0..64 {
     has_bit(marks & (marks +% 1), bit) == (bit >= length and has_bit(marks, bit))
-  } by {
-    lowest_zero(marks, bit)
   }
 }
 
@@ -273,39 +230,13 @@ proof fn first_unvisited(blocks: [Block], at: Int, bit: Int, unvisited: u64) {
   }
 
   prove if unvisited == 0 { next == 64 } else { has_bit(unvisited, next) } by bits
-  prove every offset in 64 * at + bit..64 * at + next { not bits_of(blocks)[offset] } by {
-    lowest_one(unvisited, offset - 64 * at)
-  }
 
   count_none_set(bits_of(blocks), 64 * at + bit, 64 * at + next)
   if unvisited != 0 {
     prove every other in 0..64 {
       has_bit(unvisited & (unvisited - 1), other) == (other > next and has_bit(unvisited, other))
-    } by {
-      lowest_one(unvisited, other)
     }
   }
-}
-
-proof fn one_more_below(survivors: Survivors, node: Int) {
-  require 0 <= node < survivors.end
-  claim survivors.kept_below(node + 1) == survivors.kept_below(node) + Int(survivors.has(node))
-}
-
-proof fn all_are_below_end(survivors: Survivors) {
-  claim survivors.has(root) and survivors.kept_below(survivors.end) == survivors.count
-
-  bits = bits_of(survivors.blocks)
-  count_none_set(bits, survivors.end - survivors.floor, bits.size)
-}
-
-proof fn later_has_more_below(survivors: Survivors, node: Int, later: Int) {
-  require 0 <= node < later <= survivors.end
-  decreases later
-  claim survivors.kept_below(node) + Int(survivors.has(node)) <= survivors.kept_below(later)
-
-  one_more_below(survivors, later - 1)
-  if node < later - 1 { later_has_more_below(survivors, node, later - 1) }
 }
 
 spec fn last_with_number(survivors: Survivors, number: Int, node: Int) -> Int {
@@ -322,7 +253,6 @@ proof fn number_is_taken(survivors: Survivors, number: Int, end: Int) {
   spec node = last_with_number(survivors, number, end)
   claim 0 <= node < end and survivors.has(node) and survivors.kept_below(node) == number
 
-  one_more_below(survivors, end - 1)
   if number < survivors.kept_below(end - 1) { number_is_taken(survivors, number, end - 1) }
 }
 
@@ -331,7 +261,6 @@ proof fn count_up_to(survivors: Survivors, end: Int) {
   decreases end
   claim survivors.kept_below(end) == 1 + range_list(1, end).count(node => survivors.has(node))
 
-  one_more_below(survivors, end - 1)
   if end > 1 { count_up_to(survivors, end - 1) }
 }
 

@@ -15,14 +15,6 @@ proof fn child_is_linked(nodes: [Links], links: Links) {
   claim links.lead_down(nodes.size) and are_linked(nodes + [links])
   claim path_in(nodes + [links], nodes.size) == path_in(nodes, links.parent) + [nodes.size]
   claim every node in 0..nodes.size { path_in(nodes + [links], node) == path_in(nodes, node) }
-
-  prove every node in 0..nodes.size { path_in(nodes + [links], node) == path_in(nodes, node) } by {
-    paths.paths_outlast_push(nodes, links, node)
-  }
-
-  paths.links_of(nodes, links.parent)
-  paths.links_of(nodes, nodes[links.parent].jump)
-  prove path_in(nodes, links.jump) == path_in(nodes, links.parent)[..skew.landing(links.height)]
 }
 
 proof fn push_keeps_order(nodes: [Links], links: Links, end: Int) {
@@ -31,9 +23,7 @@ proof fn push_keeps_order(nodes: [Links], links: Links, end: Int) {
     or (end == nodes.size + 1 and is_on_way(nodes, links.parent, nodes.size - 1))
   claim is_depth_first(nodes + [links], end)
 
-  prove every node in 0..nodes.size { path_in(nodes + [links], node) == path_in(nodes, node) } by {
-    paths.paths_outlast_push(nodes, links, node)
-  }
+  prove every node in 0..nodes.size { path_in(nodes + [links], node) == path_in(nodes, node) }
 }
 
 // Whether each survivor's parent survives too.
@@ -78,7 +68,6 @@ proof fn links_survive(nodes: [Links], survivors: Survivors, node: Int) {
   claim survivors.kept_below(links.jump) <= survivors.kept_below(links.parent)
   claim node == root or survivors.kept_below(links.parent) < survivors.kept_below(node)
 
-  paths.links_of(nodes, node)
   paths.path_ends_at_node(nodes, links.jump)
   path_survives(nodes, survivors, node)
   numbers_keep_order(survivors)
@@ -89,21 +78,8 @@ proof fn copy_keeps_path(before: [Links], after: [Links], survivors: Survivors, 
   decreases node
   claim path_in(after, survivors.kept_below(node)) == survivors.renumbered(path_in(before, node))
 
-  paths.links_of(before, node)
-  links_survive(before, survivors, node)
   if node != root {
     copy_keeps_path(before, after, survivors, before[node].parent)
-  }
-}
-
-proof fn copy_keeps_tips(before: [Links], after: [Links], survivors: Survivors, tips: [Node]) {
-  require is_copy(before, after, survivors)
-  require every tip in tips { tip < before.size and survivors.has(tip) }
-  claim every tip in tips {
-    survivors.kept_below(tip) < after.size
-      and path_in(after, survivors.kept_below(tip)) == survivors.renumbered(path_in(before, tip))
-  } by {
-    copy_keeps_path(before, after, survivors, tip)
   }
 }
 
@@ -138,7 +114,6 @@ proof fn copy_is_linked(before: [Links], after: [Links], survivors: Survivors) {
   require is_copy(before, after, survivors)
   claim are_linked(after)
 
-  prove after.size > 0 by { numbers_keep_order(survivors) }
   prove every number, links in after {
     path = path_in(after, number)
     links.lead_down(number)
@@ -178,8 +153,6 @@ proof fn copy_keeps_trunk(before: [Links], after: [Links], survivors: Survivors,
     } else {
       top <= after[number].parent < number
     }
-  } by {
-    source_of(before, after, survivors, number)
   }
 }
 
@@ -196,9 +169,7 @@ proof fn copied_node_is_in_order(
 
   (node, previous) = (survivors.old_number(number), survivors.old_number(number - 1))
   source_of(before, after, survivors, number)
-  source_of(before, after, survivors, number - 1)
   parent = before[node].parent
-  paths.links_of(before, node)
   prove parent <= previous < node < end by { numbers_keep_order(survivors) }
   paths.between_is_above(before, end, parent, previous, node)
   copy_keeps_path(before, after, survivors, parent)
@@ -209,7 +180,6 @@ proof fn copy_keeps_order(before: [Links], after: [Links], survivors: Survivors,
   require is_copy(before, after, survivors), is_depth_first(before, end)
   claim is_depth_first(after, survivors.kept_below(end))
 
-  prove 0 < survivors.kept_below(end) <= after.size by { numbers_keep_order(survivors) }
   prove every number in 1..survivors.kept_below(end) {
     is_on_way(after, after[number].parent, number - 1)
   } by {
@@ -230,8 +200,6 @@ proof fn step_stays_on_way(tree: Tree, start: Int, height: Int, node: Int) {
   spec links = tree.links.nodes()[node]
   claim tree.is_at(start, skew.landing(height), links.jump)
   claim height == 0 or tree.is_at(start, height - 1, links.parent)
-
-  paths.links_of(tree.links.nodes(), node)
 }
 
 // Two nodes that are level and apart have paths that stay apart from there up.
@@ -253,7 +221,6 @@ proof fn parted_paths_stay_apart(
   }
 
   paths.path_ends_at_node(tree.links.nodes(), left)
-  paths.path_ends_at_node(tree.links.nodes(), right)
 }
 
 proof fn step_side_by_side(tree: Tree, first: Int, second: Int, level: Int, left: Int, right: Int) {
@@ -270,8 +237,6 @@ proof fn step_side_by_side(tree: Tree, first: Int, second: Int, level: Int, left
   }
 
   parted_paths_stay_apart(tree, first, second, level, left, right)
-  step_stays_on_way(tree, first, level, left)
-  step_stays_on_way(tree, second, level, right)
   if by_jump {
     parted_paths_stay_apart(tree, first, second, next, nodes[left].jump, nodes[right].jump)
   }
@@ -289,13 +254,10 @@ proof fn search_has_room(nodes: [Links], passing: Int, failing: Int) {
   claim is_on_way(nodes, links.jump, failing) and is_on_way(nodes, links.parent, failing)
 
   paths.links_of(nodes, failing)
-  paths.links_of(nodes, passing)
   paths.path_ends_at_node(nodes, passing)
   paths.path_rises_from(nodes, passing, links.parent)
   if nodes[passing].height < nodes[links.jump].height {
     paths.path_rises_from(nodes, passing, links.jump)
-  } else {
-    paths.path_rises_from(nodes, links.jump, passing)
   }
 }
 
