@@ -33,6 +33,14 @@ test "every height is found when other nodes come between a stack's own" {
   }
 }
 
+test "a long jump is unbroken just if nothing else was pushed on its way" {
+  var tree = chain(62)
+  _ = tree.add_child(root)
+  top = tree.add_child(62)
+  expect tree.unbroken_length(31, 31) == 31 and tree.unbroken_length(62, 62) == 31
+  expect tree.unbroken_length(top, 63) is none
+}
+
 test "a search tests few nodes, none of them twice, and never the root" {
   tree = chain(300)
   for start in 0..=300 {
