@@ -26,4 +26,4 @@
 - With a test that isn't monotone, an entry that a search returns still passes it.
 - A negative size for `truncate` is a caller's bug, and panics. A negative depth for `get` finds none.
 - A copy of a forest accepts the handles that the original had at that time. Later handles belong
-  only to the one that returned them.
+  only to the one that returned them. If both have changed, the other may take one for its own.

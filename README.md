@@ -77,29 +77,55 @@ In a forest of four million, with stacks up to two million deep, we measured abo
 a sweep (test/large.stet). Most of a query's time there is spent waiting for memory.
 
 ## What's proved
-- A push adds one entry, with the given value, on top of the given stack's entries. It changes
-  neither the entries nor the values of any existing stack. That the calls which read then return
-  those values is only tested.
-- A handle from before a sweep is refused, whatever is pushed or swept later.
-- A call fails with `UnknownStack` just when `has` is false for a handle that it's given, and it
-  then changes nothing.
-
-The proofs are about calls that return, and are checked for the types of value and the search tests
-that this project uses. Indexes and sums that the compiler doesn't prove are checked at run time.
-
-## What's only tested
-These are stated as `tested claim`s, so a caller's own proofs can't rely on them. They were proved
-before the package was tuned, and their proofs haven't been redone.
+These hold for a forest of any shape and size, whichever shortcuts it takes.
+- A push returns the stack with one more value on top, and never changes what any existing handle
+  reads.
 - `size`, `top`, `pop`, `get`, `truncate` and `to_list` give what a plain list would.
-- With a monotone test, `last_passing` finds the last entry that passes, or none if none does.
+- With a monotone test, `last_passing` finds the last entry that passes, or none if none does. With
+  any test, an entry that it finds passes.
 - The shared base is the deepest entry that all the stacks have.
 - A sweep keeps exactly the entries that the named handles reach. Each replacement is accepted and
   reads what its handle did, and two replacements share just the entries that their handles shared.
-- Where b is the number of binary digits in n (20 for a million), `get` and `truncate` take at most
-  3b steps along links, and the walk behind `last_passing` runs its test at most 3b times.
-  `shared_base` takes at most 9b steps for each stack, with b taken from the store's size.
+- A handle from before a sweep is refused, whatever is pushed or swept later. Two handles that a
+  forest accepts are equal just if they have the same entries.
+- A call fails with `UnknownStack` just when `has` is false for a handle that it's given, and it
+  then changes nothing.
+- Every call ends, and no index or sum in it can fail. A sweep panics if the forest runs out of ids,
+  which is once its sweeps have met about 2^63 entries in all.
 
-The tests also check that calls return without a panic, that handles compare as described, and that
-a search passes on its test's failure. They run generated sequences of calls beside plain lists
-(tests/model.tests), and beside the code from before the tuning (tests/compare.tests). Entries past
-four billion are tested by lowering that threshold. Times and sizes in memory are only measured.
+So are these limits on work. Here b is the number of binary digits in n (20 for a million), and for
+`shared_base` in the store's size. Every read of a parent or a jump is counted.
+
+| Call | Links that it reads, at most | Also at most |
+|-|-|-|
+| `size`, `top` | None | |
+| `pop` | 1 | |
+| `get`, `truncate` | 3b | |
+| `last_passing` | 9b | 3b runs of the test |
+| `shared_base` | 15b for each stack | 9b steps for each stack, where one step may move two walks |
+| `to_list` | 2n | |
+| All of a forest's pushes and sweeps together | 4 for each push, and 8 for each entry in the store at each sweep | |
+
+### Where the proofs stop
+- They're checked for the types of value and the search tests that this project uses (proved.stet).
+  What your own test or your values' cleanups do isn't covered, and nor is running out of memory.
+- The limits count links, and not time. They leave out a list's growth, the moving of values, and a
+  sweep's passes over its handles and marks. A search's tests are counted at the one helper that
+  runs them.
+- `stet add` reports 20 unproved guards and 2 calls of `panic`, since it doesn't use these proofs.
+  The guards are proved never to fail, but stay in the code. One panic is the one above, and the
+  other could only stop a build.
+
+## What's only tested
+- That a copy of a forest accepts the handles from before it was made, and then goes its own way.
+- That a search passes on its test's failure, tests no entry twice, and doesn't run its test in some
+  way that the proof doesn't count.
+- That a sweep cleans up the values that it drops, and no others.
+- That a forest finds the shapes under "Speed and size". The proofs show that its shortcuts are
+  right, and not that it takes them.
+- That no call is far slower than it should be on millions of entries (test/large.stet). Exact times
+  and sizes in memory are only measured.
+
+The tests also run generated sequences of calls beside plain lists (tests/model.tests), and beside
+the code from before the tuning (tests/compare.tests). Entries past four billion are run by lowering
+that threshold.
