@@ -109,12 +109,12 @@ So are these limits on work. Here b is the number of binary digits in n (20 for 
 ### Where the proofs stop
 - They're checked for the types of value and the search tests that this project uses (proved.stet).
   What your own test or your values' cleanups do isn't covered, and nor is running out of memory.
-- The limits count links, and not time. They leave out a list's growth, the moving of values, and a
-  sweep's passes over its handles and marks. A search's tests are counted at the one helper that
-  runs them.
-- `stet add` reports 20 unproved guards and 2 calls of `panic`, since it doesn't use these proofs.
-  The guards are proved never to fail, but stay in the code. One panic is the one above, and the
-  other could only stop a build.
+- The limits count links, and not time. They leave out guards, a list's growth, the moving of
+  values, and a sweep's passes over its handles and marks. A search's tests are counted at the one
+  helper that runs them.
+- `stet add` reports 24 unproved guards, 3 loops that may not end and 2 calls of `panic`, since it
+  doesn't use these proofs. The loops are proved to end. The guards are proved never to fail, but
+  stay in the code. One panic is the one above, and the other could only stop a build.
 
 ## What's only tested
 - That a copy of a forest accepts the handles from before it was made, and then goes its own way.
@@ -125,6 +125,8 @@ So are these limits on work. Here b is the number of binary digits in n (20 for 
   right, and not that it takes them.
 - That no call is far slower than it should be on millions of entries (test/large.stet). Exact times
   and sizes in memory are only measured.
+- That the guards take constant time, whichever of them your build keeps (test/guards.sh and
+  test/importer.sh).
 
 The tests also run generated sequences of calls beside plain lists (tests/model.tests), and beside
 the code from before the tuning (tests/compare.tests). Entries past four billion are run by lowering

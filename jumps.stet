@@ -5,10 +5,9 @@ import ./skew
 // A jump of rank r has the length 2^r - 1.
 type Rank = u8 where it <= 56
 
-pub type JumpLengths { ranks: List<Rank> }
-  where ranks.size > 0,
-    every height in 1..ranks.size { ranks[height] > 0 },
-    every height, rank in ranks { length_of(rank) <= height }
+pub type JumpLengths { ranks: List<Rank> } where ranks.size > 0
+  claim every height in 1..@ranks.size { @ranks[height] > 0 }
+  claim every height, rank in @ranks { length_of(rank) <= height }
   claim every height, rank in @ranks { length_of(rank) == skew.jump_length(height) }
 
 pub fn JumpLengths.new() -> JumpLengths {
@@ -43,7 +42,8 @@ pub fn JumpLengths.shrink_to(edit self, size: Size) {
   require size > 0
   claim @size() == min(size, old @size())
 
-  @ranks = copy @ranks[..min(size, @ranks.size)]
+  @ranks.truncate(size)
+  @ranks.shrink_to_fit()
 }
 
 fn length_of(rank: Rank) -> Size { (1 << Int(rank)) - 1 }

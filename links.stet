@@ -28,7 +28,8 @@ pub type NarrowLimit = Int where 1 <= it <= most_narrow_nodes
 // The first nodes are narrow, and take 12 bytes each. Their heights are kept apart, since a walk
 // only needs the one that it starts from. Any nodes past the limit are in `wide`.
 //
-// Its rules are a `where` and not claims, since only a `where` can remove a guard.
+// The rules about every node are claims, which never run. A `where` could stay in a caller's build
+// as a guard, and each push would then go through the whole store.
 pub type LinkStore {
   narrow_limit: NarrowLimit,
   pairs: List<[u32; 2]>,
@@ -36,10 +37,10 @@ pub type LinkStore {
   wide: List<Links>,
 }
   where pairs.size == heights.size and pairs.size <= narrow_limit,
-    wide.is_empty() or pairs.size == narrow_limit,
-    every node, pair in pairs { pair[1] <= pair[0] and (pair[0] < node or pair[0] == root) },
-    every node, height in heights { height <= node },
-    every at, links in wide { links.suit(narrow_limit + at) }
+    wide.is_empty() or pairs.size == narrow_limit
+  claim every node, pair in @pairs { pair[1] <= pair[0] and (pair[0] < node or pair[0] == root) }
+  claim every node, height in @heights { height <= node }
+  claim every at, links in @wide { links.lead_down(@narrow_limit + at) }
 
 pub fn LinkStore.new(narrow_limit: NarrowLimit) -> LinkStore {
   claim result.size() == 0
@@ -67,13 +68,21 @@ pub inline fn LinkStore.follow(self, node: Node, way: Way) -> Node {
 pub inline fn LinkStore.parent(self, node: Node) -> Node {
   proved require node < @size()
 
-  @follow(node, to_parent)
+  link_from(node, @follow(node, to_parent))
 }
 
 pub inline fn LinkStore.jump(self, node: Node) -> Node {
   proved require node < @size()
 
-  @follow(node, to_jump)
+  link_from(node, @follow(node, to_jump))
+}
+
+// A search's indexes can't be proved from claims, since it's generic, so they rest on this guard.
+// `follow` does without it, since it slows a read by depth.
+inline fn link_from(node: Node, link: Node) -> Node {
+  require link < node or link == root
+
+  link
 }
 
 pub inline fn LinkStore.height(self, node: Node) -> Size {
@@ -131,10 +140,9 @@ pub fn LinkStore.shrink_to_fit(edit self) {
   claim @size() == old @size()
   claim @nodes() == (old self).nodes()
 
-  // A list's own `shrink_to_fit` would leave guards that test the whole `where` again.
-  @pairs = copy @pairs[..]
-  @heights = copy @heights[..]
-  @wide = copy @wide[..]
+  @pairs.shrink_to_fit()
+  @heights.shrink_to_fit()
+  @wide.shrink_to_fit()
 }
 
 // The store as a plain list. Other modules' claims are about this, and not about how it's packed.
