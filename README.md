@@ -90,8 +90,9 @@ These hold for a forest of any shape and size, whichever shortcuts it takes.
   forest accepts are equal just if they have the same entries.
 - A call fails with `UnknownStack` just when `has` is false for a handle that it's given, and it
   then changes nothing.
-- Every call ends, and no index or sum in it can fail. A sweep panics if the forest runs out of ids,
-  which is once its sweeps have met about 2^63 entries in all.
+- Every call ends, and none panics, unless `truncate` is given a negative size or a sweep runs out
+  of ids. A forest has over 9 × 10^18 ids. Each sweep uses one for every entry in the store, even
+  those that it skips.
 
 So are these limits on work. Here b is the number of binary digits in n (20 for a million), and for
 `shared_base` in the store's size. Every read of a parent or a jump is counted.

@@ -57,6 +57,34 @@ pub fn change_new_forest(changes: [Change]) -> Work {
   work
 }
 
+// The `must` line above allows any call of `panic`. These two say that none is reached, until
+// sweeps have used up the ids.
+pub fn change_while_ids_last(edit forest: Forest<Text>, change: Change) {
+  proved require forest.swept_count() + forest.entry_count() <= 9_000_000_000_000_000_000
+  claim never panics
+
+  match change {
+    :push(base, value) => _ = forest.push(base, value)
+    :sweep(stacks) => _ = forest.sweep(stacks)
+  }
+}
+
+pub fn read_in_every_way(forest: Forest<Int>, stack: Stack<Int>, group: [Stack<Int>], depth: Int) {
+  claim never panics
+
+  _ = forest.size(stack) catch _ {}
+  _ = forest.top(stack) catch _ {}
+  _ = forest.pop(stack) catch _ {}
+  _ = forest.get(stack, depth) catch _ {}
+  if Size.of(depth) is some(size) {
+    _ = forest.truncate(stack, size) catch _ {}
+  }
+
+  _ = forest.last_passing(stack, value => value <= depth) catch _ {}
+  _ = forest.shared_base(group) catch _ {}
+  _ = forest.to_list(stack) catch _ {}
+}
+
 // A search is proved for the tests that it's given. This one can give any answer for each value.
 pub fn last_in_set(forest: Forest<Int>, stack: Stack<Int>, passing: Set<Int>) -> Stack<Int>? {
   forest.last_passing(stack, value => passing.has(value))

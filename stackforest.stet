@@ -49,7 +49,7 @@ pub type Forest<T: Owned> {
 type IdCount = Int where 0 <= it <= Int.max_value() - Size.largest()
 
 pub fn Forest.new() -> Forest<T> {
-  claim result.entry_count() == 0 and result.saved_reads() == 0
+  claim result.entry_count() == 0 and result.saved_reads() == 0 and result.swept_count() == 0
 
   Forest { tree: Tree.new(), values: [], retired_ids: 0, peak_count: 0 }
 }
@@ -71,6 +71,7 @@ pub inline fn Forest.push(edit self, stack: Stack<T>, take value: T) -> Stack<T>
     fails UnknownStack {
   claim fails == not (old self).has(stack)
   claim if fails { identical(self, old self) }
+  claim @swept_count() == (old self).swept_count()
   claim if succeeds {
     @has(result) and not (old self).has(result) and @entry_count() == old @entry_count() + 1
   }
@@ -359,6 +360,10 @@ pub fn Forest.sweep(edit self, keep: [Stack<T>]) -> List<Stack<T>> fails Unknown
     }
   }
 
+  claim if succeeds {
+    @swept_count() == (old self).swept_count() + old @entry_count()
+  }
+
   // It reads a few links for each entry, even counting those that it leaves later pushes to read.
   claim if succeeds { links_read() + @saved_reads() <= 8 * old @entry_count() }
   claim if fails { links_read() == 0 }
@@ -465,6 +470,9 @@ pub spec fn Forest.saved_reads(self) -> Int {
 
   @tree.saved_reads()
 }
+
+// The entries that the store had at each of its sweeps, added up. Each of them used up an id.
+pub spec fn Forest.swept_count(self) -> Int { @retired_ids }
 
 // The number of binary digits in a stack's size, which is 20 for a million.
 pub spec fn Forest.digits(self, stack: Stack<T>) -> Int { binary_digits(@contents(stack).size) }
