@@ -7,6 +7,15 @@
   say no. Every handle from before a sweep is refused after it, even if its entries were kept.
 - **Which end is depth 0, and which entry is "last"?** We count from the bottom, so an entry's depth
   is the same in every stack that has it. The last entry is the one that was pushed last.
+- **Should a forest refuse another forest's handles?** Today it may read the wrong entry without
+  warning. Save a copy, push "mill", go back to the copy and push "tower", and mill's handle reads
+  "tower". Refusing it would take a larger handle, and an id for each forest and each copy.
+- **Does "constant-time" mean every push, or on average?** We take it to mean on average. A push
+  that grows the store is slower, and the slowest of 100 million took 40 ms.
+- **Is it acceptable that a forest can run out of ids?** A sweep uses one for every entry, even when
+  it skips nearly all of them, and panics if none are left. At a thousand sweeps a second, a million
+  entries last 290 years. Sweeping nonstop, we estimate 3 days for two million entries and 2.5 hours
+  for 100 million. A handle of 16 bytes would end that.
 
 ## Rules that must always hold
 1. A push gives me my stack with one more value on top, and never changes what any handle reads.
@@ -20,6 +29,7 @@
 
 ## Other rules
 - The shared base of no stacks is the empty stack.
+- A push that's refused drops its value.
 - A sweep may name a handle twice, and then returns the same replacement twice.
 - A sweep ends the older handles even if it drops no entry.
 - A sweep drops the values that it removes before it returns. Their cleanups run in no set order.

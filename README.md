@@ -47,7 +47,8 @@ These are methods of a `Forest<T>`, and n is the size of the stack.
 - **After a sweep, every older handle is refused,** except the empty stack. A call that's given one
   fails with `UnknownStack`, and changes nothing.
 - **Use a handle only with its own forest.** As with an index into the wrong list, another forest
-  may take it for one of its own.
+  may take it for one of its own. That goes for a copy too, so if you go back to a saved copy of a
+  forest, drop the handles that you got after saving it.
 - **A test is monotone** if its answer changes at most once on the way up the stack, as
   `call.started_ms <= 50` does. With any other test, a search may miss entries that pass.
 
@@ -89,7 +90,7 @@ These hold for a forest of any shape and size, whichever shortcuts it takes.
 - A handle from before a sweep is refused, whatever is pushed or swept later. Two handles that a
   forest accepts are equal just if they have the same entries.
 - A call fails with `UnknownStack` just when `has` is false for a handle that it's given, and it
-  then changes nothing.
+  then changes nothing. A search can also fail with whatever your test does, including that.
 - Every call ends, and none panics, unless `truncate` is given a negative size or a sweep runs out
   of ids. A forest has over 9 × 10^18 ids. Each sweep uses one for every entry in the store, even
   those that it skips.
@@ -121,7 +122,7 @@ So are these limits on work. Here b is the number of binary digits in n (20 for 
 - That a copy of a forest accepts the handles from before it was made, and then goes its own way.
 - That a search passes on its test's failure, tests no entry twice, and doesn't run its test in some
   way that the proof doesn't count.
-- That a sweep cleans up the values that it drops, and no others.
+- That a sweep or a refused push cleans up the values that it drops, and no others.
 - That a forest finds the shapes under "Speed and size". The proofs show that its shortcuts are
   right, and not that it takes them.
 - That no call is far slower than it should be on millions of entries (test/large.stet). Exact times

@@ -251,6 +251,15 @@ test "a sweep cleans up each value that it drops, and no other" {
   expect forest.top(kept[0])?.number == 3 and forest.top(kept[1])?.number == 1
 }
 
+test "a push that's refused cleans up its value, and no other" {
+  var forest = Forest<Hold>.new()
+  stale = forest.push(Stack.empty(), Hold { number: 1 })
+  kept = forest.sweep([stale])
+  expect forest.push(stale, Hold { number: 2 }) fails UnknownStack {}
+  expect Seats.release.calls.map(call => call.args.number) == [2]
+  expect forest.top(kept[0])?.number == 1
+}
+
 test "a forest can grow as deep again after a sweep has given its memory back" {
   var forest = Forest<Int>.new()
   numbers = List.filled_by(200, n => n)
