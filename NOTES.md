@@ -1,21 +1,10 @@
 # Notes
 
 ## Open questions
-- **Does "common entry" mean the same entry, or an equal value?** We take it to mean the same entry.
-  Pushing 7 onto one stack twice makes two entries, and the two new stacks don't share either.
-- **May an old handle still be used after a sweep?** The spec has a sweep return replacements, so we
-  say no. Every handle from before a sweep is refused after it, even if its entries were kept.
-- **Which end is depth 0, and which entry is "last"?** We count from the bottom, so an entry's depth
-  is the same in every stack that has it. The last entry is the one that was pushed last.
-- **Should a forest refuse another forest's handles?** Today it may read the wrong entry without
-  warning. Save a copy, push "mill", go back to the copy and push "tower", and mill's handle reads
-  "tower". Refusing it would take a larger handle, and an id for each forest and each copy.
-- **Does "constant-time" mean every push, or on average?** We take it to mean on average. A push
-  that grows the store is slower, and the slowest of 100 million took 40 ms.
-- **Is it acceptable that a forest can run out of ids?** A sweep uses one for every entry, even when
-  it skips nearly all of them, and panics if none are left. At a thousand sweeps a second, a million
-  entries last 290 years. Sweeping nonstop, we estimate 3 days for two million entries and 2.5 hours
-  for 100 million. A handle of 16 bytes would end that.
+- **Is it acceptable that reusing pushes need a forest to be declared for them?** They're on
+  `ReusingForest<T>`, which has all of a `Forest<T>`'s calls too. Stet only hashes a value inside a
+  Map, and a type can only hold a Map of its values if all of them can be keys. So a `Forest` with
+  such a Map would stop taking floats and unique values.
 
 ## Rules that must always hold
 1. A push gives me my stack with one more value on top, and never changes what any handle reads.
@@ -24,10 +13,21 @@
 4. A sweep keeps exactly the entries that the handles I name can reach. Each replacement reads what
    its handle read, and stacks that shared entries still share them.
 5. A handle from before a sweep never reads some other stack's values.
-6. A push takes constant time, and a read, a truncation or a search takes logarithmic time, however
-   the stacks branch.
+6. A push takes constant time on average, and a read, a truncation or a search takes logarithmic
+   time, however the stacks branch and however the two kinds of push are mixed.
+7. Reusing pushes of equal values onto the same stack give me the same entry for as long as it's in
+   the store, and never change what any handle reads.
+8. A tally counts each sample once in the total of every row that it's built on or equals, and in no
+   other.
 
 ## Other rules
+- Of several entries that match a reusing push, it takes the one that was pushed first, whichever
+  kind of push made it, and also after sweeps.
+- A tally's rows start with the empty stack, and each is followed at once by those built on it.
+  Branches come in the order in which they were pushed, also after sweeps.
+- A tally fails if a weight is negative or the weights add up to more than 2^63 - 1. A refused
+  handle wins over that.
+- A reusing push of an empty list, and a tally at a weight of zero, still refuse an old handle.
 - The shared base of no stacks is the empty stack.
 - A push that's refused drops its value.
 - A sweep may name a handle twice, and then returns the same replacement twice.
