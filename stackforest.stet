@@ -5,7 +5,7 @@
 
 pub module
 
-part proofs/stackforest
+part reusing, proofs/stackforest
 
 import ./links { Node, links_read, root }
 import ./skew { binary_digits }

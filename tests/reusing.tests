@@ -1,0 +1,110 @@
+import stackforest { Forest, ReusingForest, Stack, UnknownStack }
+
+fn add(edit forest: ReusingForest<Text>, values: [Text]) -> Stack<Text> {
+  forest.push_all_reusing(Stack.empty(), values)
+}
+
+// By plain pushes, puts "a" on the empty stack twice, and "b" on the second of those.
+fn push_twins(edit forest: ReusingForest<Text>) -> (Stack<Text>, Stack<Text>, Stack<Text>) {
+  a1 = forest.push(Stack.empty(), "a")
+  a2 = forest.push(Stack.empty(), "a")
+  (a1, a2, forest.push(a2, "b"))
+}
+
+test "equal lists are stored once, and a value is only reused on the same stack" {
+  var forest = ReusingForest<Text>.new()
+  first = add(edit forest, ["main", "load", "read"])
+  second = add(edit forest, ["main", "load", "parse"])
+  third = add(edit forest, ["main", "load", "read"])
+  expect forest.entry_count() == 4 and first == third
+  expect forest.to_list(forest.shared_base([first, second])) == ["main", "load"]
+
+  _ = add(edit forest, ["load"])
+  expect forest.entry_count() == 5
+  expect add(edit forest, []).is_empty() and forest.push_all_reusing(second, []) == second
+}
+
+test "a reusing push takes the first of the entries that plain pushes made" {
+  var forest = ReusingForest<Text>.new()
+  (a1, _, b) = push_twins(edit forest)
+  expect forest.push_reusing(Stack.empty(), "a") == a1 and forest.entry_count() == 3
+
+  other_b = add(edit forest, ["a", "b"])
+  expect forest.entry_count() == 4
+  expect forest.shared_base([other_b, a1]) == a1 and forest.shared_base([other_b, b]).is_empty()
+
+  _ = forest.push(Stack.empty(), "a")
+  expect forest.entry_count() == 5 and add(edit forest, ["a"]) == a1
+}
+
+test "after a sweep, a reusing push takes the first of the entries that were kept" {
+  var forest = ReusingForest<Text>.new()
+  (a1, _, b) = push_twins(edit forest)
+  kept = forest.sweep([b, a1])
+  expect add(edit forest, ["a"]) == kept[1]
+
+  newest_b = forest.sweep([kept[0]])[0]
+  expect add(edit forest, ["a", "b"]) == newest_b and forest.entry_count() == 2
+
+  _ = forest.sweep([])
+  fresh = add(edit forest, ["a", "b"])
+  expect forest.to_list(fresh) == ["a", "b"] and forest.entry_count() == 2
+}
+
+test "a handle from before a sweep is refused, even with nothing to push" {
+  var forest = ReusingForest<Text>.new()
+  stale = add(edit forest, ["a"])
+  _ = add(edit forest, ["b"])
+  fresh = forest.sweep([stale])[0]
+  expect forest.push_reusing(stale, "c") fails UnknownStack {}
+  expect forest.push_all_reusing(stale, ["c"]) fails UnknownStack {}
+  expect forest.push_all_reusing(stale, []) fails UnknownStack {}
+  expect forest.push(stale, "c") fails UnknownStack {}
+  expect forest.sweep([stale]) fails UnknownStack {}
+  expect forest.entry_count() == 1 and add(edit forest, ["a"]) == fresh
+}
+
+test "a copy reuses its own entries, and not the original's later ones" {
+  var original = ReusingForest<Text>.new()
+  _ = add(edit original, ["a"])
+  var copied = copy original
+  _ = add(edit original, ["a", "b"])
+  _ = add(edit copied, ["a", "c"])
+  stack = add(edit copied, ["a", "b"])
+  expect copied.to_list(stack) == ["a", "b"]
+  expect original.entry_count() == 2 and copied.entry_count() == 3
+}
+
+test "a forest that's taken over keeps its handles, and its entries are reused" {
+  var plain = Forest<Text>.new()
+  main = plain.push(Stack.empty(), "main")
+  kept = plain.sweep([main])[0]
+  var forest = ReusingForest.new(plain)
+  expect add(edit forest, ["main"]) == kept and not forest.has(main)
+}
+
+test "a reusing forest has a forest's reads" {
+  var forest = ReusingForest<Text>.new()
+  lower = add(edit forest, ["a", "b"])
+  stack = forest.push_reusing(lower, "c")
+  expect forest.size(stack) == 3 and forest.top(stack) == "c" and forest.get(stack, 1) == "b"
+  expect forest.pop(stack) == lower and forest.truncate(stack, 2) == lower
+  expect forest.last_passing(stack, value => value < "c") == lower
+  expect forest.forest.to_list(stack) == ["a", "b", "c"]
+}
+
+// A handle's fields are private, so only a Map can hash one.
+data Frame { caller: Stack<Int>, lines: List<Int>, inlined: Text? }
+
+test "any value that can be a map's key can be reused" {
+  var forest = ReusingForest<Frame>.new()
+  frames = [
+    Frame { caller: Stack.empty(), lines: [1], inlined: none },
+    Frame { caller: Stack.empty(), lines: [1], inlined: "" },
+    Frame { caller: Stack.empty(), lines: [], inlined: none },
+  ]
+
+  stacks = frames.map(frame => forest.push_reusing(Stack.empty(), frame))
+  expect frames.map(frame => forest.push_reusing(Stack.empty(), frame)) == stacks
+  expect forest.entry_count() == 3
+}
