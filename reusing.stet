@@ -99,3 +99,8 @@ pub fn ReusingForest.shared_base(self, stacks: [Stack<T>]) -> Stack<T> fails Unk
 pub fn ReusingForest.to_list(self, stack: Stack<T>) -> List<T> fails UnknownStack {
   @forest.to_list(stack)
 }
+
+pub fn ReusingForest.tally(self, samples: [Sample<T>]) -> List<Row<T>>
+    fails UnknownStack | InvalidWeights {
+  @forest.tally(samples)
+}

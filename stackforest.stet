@@ -10,6 +10,7 @@ part reusing, proofs/stackforest
 import ./links { Node, links_read, root }
 import ./skew { binary_digits }
 import ./survivors { Survivors, count_is_of_survivors, numbers_keep_order }
+import ./tally { NodeSample }
 import ./tree { Tree }
 
 // A handle of eight bytes. Two handles are equal if they have the very same entries, and not just
@@ -28,6 +29,22 @@ pub data UnknownStack {}
 
 UnknownStack is Shown {
   fn text(self) -> Text { "the stack is from before a sweep, or from another forest" }
+}
+
+// A stack that was seen, and how much that counts for in a tally.
+pub data Sample<T> { stack: Stack<T>, weight: Int }
+
+// A line of a tally. `own` is the weight of the samples that are exactly this stack, and `total`
+// takes in those that are built on it too.
+pub data Row<T> { stack: Stack<T>, own: Int, total: Int }
+
+// A tally fails with this if a weight is negative, or if their sum doesn't fit in an Int.
+pub data InvalidWeights {}
+
+InvalidWeights is Shown {
+  fn text(self) -> Text {
+    "a weight is negative, or the weights add up to more than 2^63 - 1"
+  }
 }
 
 // The root has no value, so node n's is values[n - 1]. They're kept apart from the links, so that
@@ -316,6 +333,24 @@ fn move_reversed<T: Owned>(edit from: List<T>, left: Size, edit to: List<T>) {
 
     to.push(item)
   }
+}
+
+// Returns a row for the empty stack, and one for each entry that any sample has. Each row is
+// followed at once by those that are built on it, and branches come in the order that they were
+// pushed. It takes time in proportion to the samples and rows, plus one sort of the rows.
+pub fn Forest.tally(self, samples: [Sample<T>]) -> List<Row<T>>
+    fails UnknownStack | InvalidWeights {
+  // The handles are checked first, since a refused one wins over bad weights.
+  at_nodes =
+    samples.map(sample => NodeSample { node: @node_of(sample.stack), weight: sample.weight })
+  var room = Int.max_value()
+  for sample in at_nodes {
+    if not 0 <= sample.weight <= room { fail InvalidWeights {} }
+    room -= sample.weight
+  }
+
+  @tree.tally(at_nodes)
+    .map(row => Row { stack: @stack_at(row.node), own: row.own, total: row.total })
 }
 
 // Drops every entry that isn't in one of the given stacks, and returns a replacement for each of

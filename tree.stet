@@ -20,6 +20,7 @@ import ./route { Route }
 import ./skew
 import ./spine { Spine }
 import ./survivors { Survivors, count_is_of_survivors, numbers_keep_order }
+import ./tally { NodeRow, NodeSample, rows_for }
 
 // A node's number is its place in the store, so it's always greater than its parent's.
 pub type Tree {
@@ -367,6 +368,9 @@ pub inline fn Tree.ancestor_of_range(self, oldest: Node, newest: Node) -> Node {
 
   found
 }
+
+// Returns a row for the root and for each node on the way there from a sample.
+pub fn Tree.tally(self, samples: [NodeSample]) -> List<NodeRow> { rows_for(@links, samples) }
 
 // Removes the nodes that aren't on the way to the root from any of `tips`, and numbers the rest
 // afresh, in the same order. It replaces each tip by its new number.

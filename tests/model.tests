@@ -1,5 +1,5 @@
 // Compares the package, as a user sees it, with a model in which every stack is a list of its own.
-import stackforest { Forest, Stack }
+import stackforest { Forest, Row, Sample, Stack }
 
 // Each push has a new serial number, so equal entries in two lists are one shared entry.
 data Entry { serial: Int, value: u8 }
@@ -25,6 +25,7 @@ type Step =
   | truncate(Pick, u8)
   | search(Pick, u8)
   | shared_base(List<Pick>)
+  | tally(List<(Pick, u8)>)
   | sweep(List<Pick>)
 
 // Every handle is checked after every step, so the time grows with the square of their number.
@@ -79,6 +80,24 @@ fn World.shared_base(edit self, group: [Held]) {
   @held.push(Held { stack: base, entries })
 }
 
+// Serial numbers are in the order of the pushes, so the rows' lists of them are in sorted order.
+fn World.tally(self, samples: [(Held, Int)]) {
+  var expected = Map<List<Int>, Row<Entry>>()
+  expected[[]] = Row { stack: Stack.empty(), own: 0, total: 0 }
+  for (held, weight) in samples {
+    serials = held.entries.map(entry => entry.serial)
+    for size in 0..=serials.size {
+      stack = @forest.truncate(held.stack, size)
+      edit row = expected.get_or_insert(serials[..size], Row { stack, own: 0, total: 0 })
+      row.total += weight
+      if size == serials.size { row.own += weight }
+    }
+  }
+
+  rows = @forest.tally(samples.map(((held, weight)) => Sample { stack: held.stack, weight }))
+  expect rows == expected.keys().sorted().map(serials => expected[serials])
+}
+
 fn World.sweep(edit self, keep: [Held]) {
   replacements = @forest.sweep(keep.map(held => held.stack))
   expect replacements.size == keep.size
@@ -116,6 +135,7 @@ fn World.run(edit self, steps: [Step]) {
       :truncate(pick, size) => @truncate(@picked(pick), size)
       :search(pick, limit) => @search(@picked(pick), limit)
       :shared_base(picks) => @shared_base(picks.map(pick => @picked(pick)))
+      :tally(picks) => @tally(picks.map(((pick, weight)) => (@picked(pick), Int(weight))))
       :sweep(picks) => @sweep(picks.map(pick => @picked(pick)))
     }
 
