@@ -1,7 +1,7 @@
 // Runs each call on millions of entries, checks its answers and prints how long it took. Walking
 // from parent to parent would take hours here, so this also notices a call that's lost its jumps.
 import random
-import stackforest { Forest, Stack }
+import stackforest { Forest, ReusingForest, Row, Sample, Stack }
 
 const trunk_size = 2_000_000
 const branch_count = 10_000
@@ -9,6 +9,8 @@ const branch_size = 200
 const base_size = 1000
 const arm_size = 1_000_000
 const query_count = 200_000
+const fan_size = 1_000_000
+const sample_count = 100_000
 
 // A stack of the numbers from 0 up, whose lowest `fork` entries are the trunk's.
 data Branch { stack: Stack<Int>, fork: Int }
@@ -134,6 +136,69 @@ fn sweep_often() {
   if forest.entry_count() != expected.size { panic("the count is wrong") }
 }
 
+// Puts a million values on the empty stack twice. A push that searched a stack's branches would
+// take hours.
+fn fan_out(edit forest: ReusingForest<Int>) -> List<Stack<Int>> {
+  var fan = List<Stack<Int>>(), next = 0
+  timed("push_reusing, new", fan_size, 1, () => {
+    fan.push(forest.push_reusing(Stack.empty(), fan.size))
+  })
+
+  timed("push_reusing, found", fan_size, 1, () => {
+    if forest.push_reusing(Stack.empty(), next) != fan[next] { panic("an entry wasn't reused") }
+    next += 1
+  })
+
+  if forest.entry_count() != fan_size { panic("the count is wrong") }
+  fan
+}
+
+// A tally that walked down from each sample, or went through the store, would take hours.
+fn tally_deep(edit forest: ReusingForest<Int>) -> Stack<Int> {
+  var deep = Stack<Int>.empty(), rows = List<Row<Int>>()
+  for n in 0..trunk_size { deep = forest.push(deep, -1 - n) }
+  samples = List.filled(sample_count, Sample { stack: deep, weight: 1 })
+  timed("tally, per deep row", 1, trunk_size + 1, () => { rows = forest.tally(samples) })
+  if rows.size != trunk_size + 1 { panic("a tally has the wrong number of rows") }
+  for size, row in rows {
+    if forest.size(row.stack) != size or row.total != sample_count { panic("a deep row is wrong") }
+  }
+
+  low = [Sample { stack: forest.truncate(deep, 3), weight: 1 }]
+  timed("tally of 4 rows", sample_count, 1, () => {
+    if forest.tally(low).size != 4 { panic("a small tally has the wrong number of rows") }
+  })
+
+  deep
+}
+
+fn tally_wide(forest: ReusingForest<Int>, fan: [Stack<Int>], edit rng: random.Rng) {
+  var samples = fan.map(stack => Sample { stack, weight: 2 }), rows = List<Row<Int>>()
+  rng.shuffle(edit samples)
+  timed("tally, per wide row", 1, fan.size + 1, () => { rows = forest.tally(samples) })
+  if rows[1..] != fan.map(stack => Row { stack, own: 2, total: 2 }) { panic("a wide row is wrong") }
+}
+
+fn profile(edit rng: random.Rng) {
+  var forest = ReusingForest<Int>.new()
+  fan = fan_out(edit forest)
+  var deep = tally_deep(edit forest)
+  tally_wide(forest, fan, edit rng)
+
+  deep = forest.sweep([deep])[0]
+  values = forest.to_list(deep)
+  timed("push_all_reusing after a sweep, per value", 1, values.size, () => {
+    if forest.push_all_reusing(Stack.empty(), values) != deep { panic("a kept entry was missed") }
+  })
+
+  // Neither a plain push nor a refused sweep may make the next reusing push go through the store.
+  timed("push and push_reusing in turn", query_count, 1, () => {
+    pushed = forest.push(deep, forest.entry_count())
+    _ = forest.sweep(fan[..1]) catch _ {}
+    if forest.push_reusing(deep, forest.entry_count() - 1) != pushed { panic("a push was missed") }
+  })
+}
+
 fn main() {
   var forest = Forest<Int>.new(), rng = random.new(1), branches = List<Branch>()
   timed("push", 1, trunk_size + branch_count * branch_size, () => {
@@ -145,4 +210,5 @@ fn main() {
   fork_deeply(edit rng, in_turn: true)
   fork_deeply(edit rng, in_turn: false)
   sweep_often()
+  profile(edit rng)
 }
