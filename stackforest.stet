@@ -10,7 +10,7 @@ part reusing, proofs/stackforest
 import ./links { Node, links_read, root }
 import ./skew { binary_digits }
 import ./survivors { Survivors, count_is_of_survivors, numbers_keep_order }
-import ./tally { NodeSample }
+import ./tally { NodeSample, comes_before }
 import ./tree { Tree }
 
 // A handle of eight bytes. Two handles are equal if they have the very same entries, and not just
@@ -340,11 +340,58 @@ fn move_reversed<T: Owned>(edit from: List<T>, left: Size, edit to: List<T>) {
 // pushed. It takes time in proportion to the samples and rows, plus one sort of the rows.
 pub fn Forest.tally(self, samples: [Sample<T>]) -> List<Row<T>>
     fails UnknownStack | InvalidWeights {
+  spec has_all = every sample in samples { @has(sample.stack) }
+  spec weights_fit = (every sample in samples { sample.weight >= 0 })
+    and samples.sum(sample => sample.weight) <= Int.max_value()
+  claim (fails UnknownStack) == not has_all
+  claim (fails InvalidWeights) == (has_all and not weights_fit)
+
+  // The rows are for the empty stack and the lower parts of the samples, and for no other stack.
+  claim if succeeds { result.size > 0 and result[0].stack.is_empty() }
+  claim if succeeds {
+    every row in result {
+      @has(row.stack) and (row.stack.is_empty() or @is_sampled(samples, row.stack))
+    }
+  }
+
+  claim if succeeds {
+    every stack: Stack<T> {
+      if @has(stack) and @is_sampled(samples, stack) {
+        any row in result { row.stack == stack }
+      }
+    }
+  }
+
+  // A sample counts once in the total of every row that it's built on or equals, and in no other.
+  claim if succeeds {
+    every row in result {
+      row.own == samples.sum(sample => if sample.stack == row.stack { sample.weight } else { 0 })
+        and row.total == samples.sum(sample => if @starts_with(sample.stack, row.stack) {
+          sample.weight
+        } else {
+          0
+        })
+    }
+  }
+
+  claim if succeeds {
+    every later in 0..result.size {
+      every earlier in 0..later {
+        comes_before(@entries(result[earlier].stack), @entries(result[later].stack))
+      }
+    }
+  }
+
+  claim if succeeds { links_read() <= 2 * result.size } else { links_read() == 0 }
+
   // The handles are checked first, since a refused one wins over bad weights.
   at_nodes =
     samples.map(sample => NodeSample { node: @node_of(sample.stack), weight: sample.weight })
   var room = Int.max_value()
-  for sample in at_nodes {
+  for at, sample in samples {
+    invariant every done in samples[..at] { done.weight >= 0 }
+    invariant 0 <= room and room == Int.max_value() - samples[..at].sum(done => done.weight)
+
     if not 0 <= sample.weight <= room { fail InvalidWeights {} }
     room -= sample.weight
   }
@@ -493,6 +540,15 @@ pub spec fn Forest.is_cut_to(self, stack: Stack<T>, size: Int, lower: Stack<T>) 
 // Whether two stacks both have an entry at this depth, and it's the same one.
 pub spec fn Forest.is_shared(self, first: Stack<T>, second: Stack<T>, depth: Int) -> Bool {
   @entries(first).get(depth) is some(entry) and @entries(second).get(depth) == entry
+}
+
+// Whether a stack is `base`, or is built on it.
+pub spec fn Forest.starts_with(self, stack: Stack<T>, base: Stack<T>) -> Bool {
+  @entries(base).is_prefix_of(@entries(stack))
+}
+
+pub spec fn Forest.is_sampled(self, samples: [Sample<T>], base: Stack<T>) -> Bool {
+  any sample in samples { @starts_with(sample.stack, base) }
 }
 
 pub spec fn Forest.is_in_any(self, stacks: [Stack<T>], entry: Int) -> Bool {

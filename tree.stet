@@ -20,7 +20,7 @@ import ./route { Route }
 import ./skew
 import ./spine { Spine }
 import ./survivors { Survivors, count_is_of_survivors, numbers_keep_order }
-import ./tally { NodeRow, NodeSample, rows_for }
+import ./tally { NodeRow, NodeSample, are_rows, can_tally, rows_for }
 
 // A node's number is its place in the store, so it's always greater than its parent's.
 pub type Tree {
@@ -370,7 +370,12 @@ pub inline fn Tree.ancestor_of_range(self, oldest: Node, newest: Node) -> Node {
 }
 
 // Returns a row for the root and for each node on the way there from a sample.
-pub fn Tree.tally(self, samples: [NodeSample]) -> List<NodeRow> { rows_for(@links, samples) }
+pub fn Tree.tally(self, samples: [NodeSample]) -> List<NodeRow> {
+  proved require can_tally(@nodes(), samples)
+  claim are_rows(@nodes(), samples, result) and links_read() <= 2 * result.size
+
+  rows_for(@links, samples)
+}
 
 // Removes the nodes that aren't on the way to the root from any of `tips`, and numbers the rest
 // afresh, in the same order. It replaces each tip by its new number.
@@ -474,6 +479,8 @@ pub fn Tree.shrink_to_fit(edit self) {
 }
 
 // The claims above are written in terms of these definitions.
+
+pub spec fn Tree.nodes(self) -> [Links] { @links.nodes() }
 
 // The nodes on the way up from the root to a node, without the root. It ignores the jumps.
 pub spec fn Tree.path(self, node: Int) -> [Int] { path_in(@links.nodes(), node) }
