@@ -7,7 +7,7 @@ must only panic explicitly
 must terminate
 
 import ./links { links_read }
-import ./stackforest { Forest, Sample, Stack }
+import ./stackforest { Forest, Row, Sample, Stack }
 
 pub type Change = push(Stack<Text>, Text) | sweep(List<Stack<Text>>)
 
@@ -89,6 +89,33 @@ pub fn tally_any_samples(forest: Forest<Int>, samples: [Sample<Int>]) {
   claim never panics
 
   _ = forest.tally(samples) catch _ {}
+}
+
+// No stack has two rows, and nothing comes between a row and those that are built on it. So a flame
+// graph that's drawn from the rows in order never splits a frame, or puts a call under the wrong
+// one.
+pub fn tally_for_flame_graph(forest: Forest<Int>, samples: [Sample<Int>]) -> List<Row<Int>> {
+  claim if succeeds {
+    every later in 0..result.size {
+      every earlier in 0..later {
+        not forest.starts_with(result[earlier].stack, result[later].stack)
+      }
+    }
+  }
+
+  claim if succeeds {
+    every last in 0..result.size {
+      every between in 0..last {
+        every first in 0..between {
+          if forest.starts_with(result[last].stack, result[first].stack) {
+            forest.starts_with(result[between].stack, result[first].stack)
+          }
+        }
+      }
+    }
+  }
+
+  forest.tally(samples)
 }
 
 // A search is proved for the tests that it's given. This one can give any answer for each value.

@@ -101,6 +101,9 @@ pub inline fn Forest.push(edit self, stack: Stack<T>, take value: T) -> Stack<T>
     @entries(result)[..@entries(result).size - 1] == (old self).entries(stack)
   }
 
+  // Entries are numbered in the order that they're pushed.
+  claim if succeeds { @entries(result).last() == @entry_count() }
+
   // A push never changes what any existing handle reads.
   claim every other: Stack<T> {
     if (old self).has(other) {
@@ -436,6 +439,9 @@ pub fn Forest.sweep(edit self, keep: [Stack<T>]) -> List<Stack<T>> fails Unknown
     }
   }
 
+  // The entries stay in the order that they were pushed.
+  claim if succeeds { keeps_order(old self, keep, self, result) }
+
   claim if succeeds {
     every stack: Stack<T> {
       if (old self).has(stack) and not stack.is_empty() { @has_retired(stack) }
@@ -462,6 +468,7 @@ pub fn Forest.sweep(edit self, keep: [Stack<T>]) -> List<Stack<T>> fails Unknown
   prove is_swept(old self, keep, self, replacements, survivors)
   proof sweep_keeps_contents(old self, keep, self, replacements, survivors)
   proof sweep_keeps_sharing(old self, keep, self, replacements, survivors)
+  proof sweep_keeps_order(old self, keep, self, replacements, survivors)
   proof sweep_keeps_just_reached(old self, keep, self, replacements, survivors)
   replacements
 }
@@ -513,7 +520,7 @@ fn Forest.stack_at(self, node: Node) -> Stack<T> {
 // The claims above are written in terms of these definitions, which callers' proofs can use too.
 
 // A number for each of a stack's entries, from the bottom up. Stacks that share an entry have the
-// same number for it.
+// same number for it, and an entry that was pushed later has a higher one.
 pub spec fn Forest.entries(self, stack: Stack<T>) -> [Int] { @tree.path(@node_in(stack)) }
 
 spec fn Forest.node_in(self, stack: Stack<T>) -> Int {
@@ -553,6 +560,26 @@ pub spec fn Forest.is_sampled(self, samples: [Sample<T>], base: Stack<T>) -> Boo
 
 pub spec fn Forest.is_in_any(self, stacks: [Stack<T>], entry: Int) -> Bool {
   any stack in stacks { @entries(stack).has(entry) }
+}
+
+// Whether any two entries of the replacements are in the order that they had before a sweep.
+pub spec fn keeps_order<T: Owned>(
+  before: Forest<T>,
+  keep: [Stack<T>],
+  after: Forest<T>,
+  replacements: [Stack<T>],
+) -> Bool {
+  replacements.size == keep.size and every i in 0..keep.size {
+    every j in 0..keep.size {
+      every first_depth, first in before.entries(keep[i]) {
+        every second_depth, second in before.entries(keep[j]) {
+          after.entries(replacements[i]).get(first_depth) is some(new_first)
+            and after.entries(replacements[j]).get(second_depth) is some(new_second)
+            and (new_first < new_second) == (first < second)
+        }
+      }
+    }
+  }
 }
 
 // The most links that later pushes can read in all, beyond four each.

@@ -68,6 +68,22 @@ proof fn sweep_keeps_sharing<T: Owned>(
   }
 }
 
+proof fn sweep_keeps_order<T: Owned>(
+  before: Forest<T>,
+  keep: [Stack<T>],
+  after: Forest<T>,
+  replacements: [Stack<T>],
+  survivors: Survivors,
+) {
+  require is_swept(before, keep, after, replacements, survivors)
+  claim keeps_order(before, keep, after, replacements)
+
+  numbers_keep_order(survivors)
+  prove every stack in keep {
+    every node in before.entries(stack) { survivors.has(node) }
+  }
+}
+
 proof fn sweep_keeps_just_reached<T: Owned>(
   before: Forest<T>,
   keep: [Stack<T>],
