@@ -7,7 +7,7 @@ must only panic explicitly
 must terminate
 
 import ./links { links_read }
-import ./stackforest { Forest, Row, Sample, Stack }
+import ./stackforest { Forest, ReusingForest, Row, Sample, Stack }
 
 pub type Change = push(Stack<Text>, Text) | sweep(List<Stack<Text>>)
 
@@ -83,6 +83,12 @@ pub fn read_in_every_way(forest: Forest<Int>, stack: Stack<Int>, group: [Stack<I
   _ = forest.last_passing(stack, value => value <= depth) catch _ {}
   _ = forest.shared_base(group) catch _ {}
   _ = forest.to_list(stack) catch _ {}
+}
+
+pub fn reuse_any_values(edit forest: ReusingForest<Text>, stack: Stack<Text>, values: [Text]) {
+  claim never panics
+
+  _ = forest.push_all_reusing(stack, values) catch _ {}
 }
 
 pub fn tally_any_samples(forest: Forest<Int>, samples: [Sample<Int>]) {

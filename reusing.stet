@@ -12,9 +12,13 @@ pub type ReusingForest<T: Owned + Key + Copy> {
   first_nodes: Map<(Node, T), Node>,
   indexed_count: Size,
 } where indexed_count <= forest.entry_count()
+  claim is_index(@forest, @first_nodes, @indexed_count)
 
 // Starts with an empty forest, or takes over one with all of its entries and handles.
 pub fn ReusingForest.new(take forest: Forest<T> = Forest.new()) -> ReusingForest<T> {
+  claim identical(result.forest, old forest)
+    and result.unindexed_count() == (old forest).entry_count()
+
   ReusingForest { forest, first_nodes: Map(), indexed_count: 0 }
 }
 
@@ -23,25 +27,52 @@ pub fn ReusingForest.new(take forest: Forest<T> = Forest.new()) -> ReusingForest
 // first. It takes amortized constant time.
 pub fn ReusingForest.push_reusing(edit self, stack: Stack<T>, take value: T) -> Stack<T>
     fails UnknownStack {
+  claim fails == not (old self).has(stack)
+  claim if fails { identical(self, old self) }
+  claim @forest.has_grown_from(old @forest)
+  claim if succeeds { @forest.is_reused(old @forest, stack, [old value], result) }
+
+  // It reads five links at most, apart from any that earlier calls have paid for.
+  claim links_read() + @saved_reads() <= (old self).saved_reads() + 5
+
   key = (@forest.node_of(stack), value)
   @catch_up()
   if @first_nodes.get(key) is some(node) { return @forest.stack_at(node) }
-  @forest.push(stack, key.1)
+  @push(stack, key.1)
 }
 
 // Does a reusing push of each value in turn, bottom first, and returns the stack that has them all.
 pub fn ReusingForest.push_all_reusing(edit self, stack: Stack<T>, values: [T]) -> Stack<T>
     fails UnknownStack {
+  claim fails == not (old self).has(stack)
+  claim if fails { identical(self, old self) }
+  claim @forest.has_grown_from(old @forest)
+  claim if succeeds { @forest.is_reused(old @forest, stack, values, result) }
+  claim links_read() + @saved_reads() <= (old self).saved_reads() + 5 * values.size
+
   if not @has(stack) { fail UnknownStack {} }
   var top = stack
-  for value in values { top = @push_reusing(top, value) }
+  for at, value in values {
+    invariant @forest.has_grown_from(old @forest)
+    invariant @forest.is_reused(old @forest, stack, values[..at], top)
+    invariant links_read() + @saved_reads() <= (old self).saved_reads() + 5 * at
+
+    top = @push_reusing(top, value)
+  }
+
   top
 }
 
 // Indexes the nodes that are new since the last reusing push, or all of them after a sweep. They're
 // numbered in the order that they were pushed, so the first to have a key keeps it.
 fn ReusingForest.catch_up(edit self) {
+  claim identical(@forest, old @forest) and @indexed_count == @forest.entry_count()
+  claim links_read() <= (old self).unindexed_count()
+
   for node in @indexed_count + 1..@forest.entry_count() + 1 {
+    invariant is_index(@forest, @first_nodes, node - 1)
+    invariant links_read() <= node - 1 - @indexed_count
+
     key = (@forest.tree.parent(node), @forest.values[node - 1])
     _ = @first_nodes.position_or_insert(key, node)
   }
@@ -52,6 +83,9 @@ fn ReusingForest.catch_up(edit self) {
 // Sweeps as a Forest does. The next reusing push then takes time in proportion to the entries that
 // were kept.
 pub fn ReusingForest.sweep(edit self, keep: [Stack<T>]) -> List<Stack<T>> fails UnknownStack {
+  claim if fails { identical(self, old self) and links_read() == 0 }
+  claim if succeeds { links_read() + @saved_reads() <= 9 * old @entry_count() }
+
   replacements = @forest.sweep(keep)
   (@first_nodes, @indexed_count) = (Map(), 0)
   replacements
@@ -61,7 +95,12 @@ pub fn ReusingForest.sweep(edit self, keep: [Stack<T>]) -> List<Stack<T>> fails 
 
 pub inline fn ReusingForest.push(edit self, stack: Stack<T>, take value: T) -> Stack<T>
     fails UnknownStack {
-  @forest.push(stack, value)
+  claim @forest.has_grown_from(old @forest)
+  claim links_read() + @saved_reads() <= (old self).saved_reads() + 5
+
+  top = @forest.push(stack, value)
+  proof growth_keeps_index(old @forest, @forest, @first_nodes, @indexed_count)
+  top
 }
 
 pub fn ReusingForest.entry_count(self) -> Size { @forest.entry_count() }
@@ -104,3 +143,53 @@ pub fn ReusingForest.tally(self, samples: [Sample<T>]) -> List<Row<T>>
     fails UnknownStack | InvalidWeights {
   @forest.tally(samples)
 }
+
+// The claims above are written in terms of these definitions, which callers' proofs can use too.
+
+// Whether `top` is the stack that reusing pushes of these values onto `base` should give. Each of
+// its entries above the base is the first of its kind, and the forest has gained no others.
+pub spec fn Forest.is_reused(
+  self,
+  before: Forest<T>,
+  base: Stack<T>,
+  values: [T],
+  top: Stack<T>,
+) -> Bool {
+  @has(top)
+    and @starts_with(top, base)
+    and identical(@contents(top), before.contents(base) + values)
+    and (every entry in @entries(top)[@entries(base).size..] { @is_first(entry) })
+    and every entry in before.entry_count() + 1..@entry_count() + 1 { @entries(top).has(entry) }
+}
+
+// Whether the forest has only gained entries, so that every handle reads what it did.
+pub spec fn Forest.has_grown_from(self, before: Forest<T>) -> Bool {
+  @swept_count() == before.swept_count()
+    and @entry_count() >= before.entry_count()
+    and (every entry in 1..before.entry_count() + 1 {
+      @below(entry) == before.below(entry)
+        and identical(@values[entry - 1], before.values[entry - 1])
+    })
+    and every stack: Stack<T> {
+      if before.has(stack) {
+        @has(stack)
+          and @entries(stack) == before.entries(stack)
+          and identical(@contents(stack), before.contents(stack))
+      }
+    }
+}
+
+// Whether no entry that was pushed before this one has the same value on the same stack.
+pub spec fn Forest.is_first(self, entry: Int) -> Bool {
+  0 < entry <= @values.size and every earlier in 1..entry {
+    not (@below(earlier) == @below(entry) and identical(@values[earlier - 1], @values[entry - 1]))
+  }
+}
+
+// The entry directly below another, or 0 for a bottom entry.
+pub spec fn Forest.below(self, entry: Int) -> Int { @tree.nodes().get(entry)?.parent else root }
+
+// The most links that later pushes can read in all, beyond five each.
+pub spec fn ReusingForest.saved_reads(self) -> Int { @forest.saved_reads() + @unindexed_count() }
+
+pub spec fn ReusingForest.unindexed_count(self) -> Int { @forest.entry_count() - @indexed_count }

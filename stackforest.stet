@@ -5,7 +5,7 @@
 
 pub module
 
-part reusing, proofs/stackforest
+part reusing, proofs/reusing, proofs/stackforest
 
 import ./links { Node, links_read, root }
 import ./skew { binary_digits }
@@ -112,6 +112,8 @@ pub inline fn Forest.push(edit self, stack: Stack<T>, take value: T) -> Stack<T>
         and identical(@contents(other), (old self).contents(other))
     }
   }
+
+  claim @has_grown_from(old self)
 
   // It reads four links at most, apart from any that earlier calls have paid for.
   claim links_read() + @saved_reads() <= (old self).saved_reads() + 4
