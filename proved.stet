@@ -7,7 +7,9 @@ must only panic explicitly
 must terminate
 
 import ./links { links_read }
-import ./stackforest { Forest, ReusingForest, Row, Sample, Stack }
+import ./stackforest {
+  Forest, ReusingForest, Row, Sample, Stack, first_is_unique, growth_keeps_first,
+}
 
 pub type Change = push(Stack<Text>, Text) | sweep(List<Stack<Text>>)
 
@@ -83,6 +85,69 @@ pub fn read_in_every_way(forest: Forest<Int>, stack: Stack<Int>, group: [Stack<I
   _ = forest.last_passing(stack, value => value <= depth) catch _ {}
   _ = forest.shared_base(group) catch _ {}
   _ = forest.to_list(stack) catch _ {}
+}
+
+pub type MixedChange = plain(Change) | push_reusing(Stack<Text>, List<Text>)
+
+// Reusing pushes of a value onto a stack give the same entry for as long as it's in the store,
+// whatever is pushed or swept between them, and the second stores nothing.
+pub fn reuse_twice(
+  edit forest: ReusingForest<Text>,
+  stack: Stack<Text>,
+  value: Text,
+  changes: [MixedChange],
+) -> Bool {
+  claim if (old forest).has(stack) { succeeds and result }
+
+  var base = stack, top = forest.push_reusing(stack, value)
+  for change in changes {
+    invariant forest.forest.is_first_on(base, value, top)
+
+    spec before = forest.forest
+    match change {
+      :push_reusing(other, values) => {
+        _ = forest.push_all_reusing(other, values) catch _ { continue }
+        proof growth_keeps_first(before, forest.forest, base, value, top)
+      }
+      :plain(:push(other, pushed)) => {
+        _ = forest.push(other, pushed) catch _ { continue }
+        proof growth_keeps_first(before, forest.forest, base, value, top)
+      }
+      :plain(:sweep(others)) =>
+        (base, top) = sweep_keeping(edit forest, base, proof_only(value), top, others)
+    }
+  }
+
+  count = forest.entry_count()
+  again = forest.push_reusing(base, value)
+  proof first_is_unique(forest.forest, base, value, top, again)
+  again == top and forest.entry_count() == count
+}
+
+// Naming the two stacks as well keeps nothing more, if the sweep was going to keep the top entry.
+fn sweep_keeping(
+  edit forest: ReusingForest<Text>,
+  base: Stack<Text>,
+  value: ProofOnly<Text>,
+  top: Stack<Text>,
+  others: [Stack<Text>],
+) -> (Stack<Text>, Stack<Text>) {
+  proved require forest.forest.is_first_on(base, value, top)
+  claim forest.forest.is_first_on(result.0, value, result.1)
+
+  spec before = forest.forest
+  spec depth = before.entries(base).size
+  var named: List<Stack<Text>> = [base, top]
+  named.extend(others)
+  prove named[0] == base and named[1] == top
+  kept = forest.sweep(named) catch _ { return (base, top) }
+  prove identical(forest.forest.contents(kept[0]), before.contents(base))
+  prove identical(forest.forest.contents(kept[1]), before.contents(top))
+  prove every low in 0..depth { before.is_shared(named[0], named[1], low) }
+  prove every low in 0..depth { forest.forest.is_shared(kept[0], kept[1], low) }
+  prove forest.forest.starts_with(kept[1], kept[0])
+  prove forest.forest.is_first(forest.forest.entries(kept[1])[depth])
+  (kept[0], kept[1])
 }
 
 pub fn reuse_any_values(edit forest: ReusingForest<Text>, stack: Stack<Text>, values: [Text]) {

@@ -186,6 +186,15 @@ pub spec fn Forest.is_first(self, entry: Int) -> Bool {
   }
 }
 
+// Whether `top` is `base` with this value on it, by the first entry that was pushed there with it.
+pub spec fn Forest.is_first_on(self, base: Stack<T>, value: T, top: Stack<T>) -> Bool {
+  @has(base)
+    and @has(top)
+    and @starts_with(top, base)
+    and identical(@contents(top), @contents(base) + [value])
+    and @is_first(@entries(top)[@entries(base).size])
+}
+
 // The entry directly below another, or 0 for a bottom entry.
 pub spec fn Forest.below(self, entry: Int) -> Int { @tree.nodes().get(entry)?.parent else root }
 

@@ -11,7 +11,7 @@ import ./links { Node, links_read, root }
 import ./skew { binary_digits }
 import ./survivors { Survivors, count_is_of_survivors, numbers_keep_order }
 import ./tally { NodeSample, comes_before }
-import ./tree { Tree }
+import ./tree { Tree, keeps_parents }
 
 // A handle of eight bytes. Two handles are equal if they have the very same entries, and not just
 // equal values. Nothing ties a handle to one forest, so use it only with the one that it came from.
@@ -444,6 +444,15 @@ pub fn Forest.sweep(edit self, keep: [Stack<T>]) -> List<Stack<T>> fails Unknown
   // The entries stay in the order that they were pushed.
   claim if succeeds { keeps_order(old self, keep, self, result) }
 
+  // An entry that reusing pushes would have taken before is still the one that they take.
+  claim if succeeds {
+    every at, stack in keep {
+      every depth, entry in (old self).entries(stack) {
+        if (old self).is_first(entry) { @is_first(@entries(result[at])[depth]) }
+      }
+    }
+  }
+
   claim if succeeds {
     every stack: Stack<T> {
       if (old self).has(stack) and not stack.is_empty() { @has_retired(stack) }
@@ -471,6 +480,7 @@ pub fn Forest.sweep(edit self, keep: [Stack<T>]) -> List<Stack<T>> fails Unknown
   proof sweep_keeps_contents(old self, keep, self, replacements, survivors)
   proof sweep_keeps_sharing(old self, keep, self, replacements, survivors)
   proof sweep_keeps_order(old self, keep, self, replacements, survivors)
+  proof sweep_keeps_firsts(old self, keep, self, replacements, survivors)
   proof sweep_keeps_just_reached(old self, keep, self, replacements, survivors)
   replacements
 }
@@ -502,6 +512,7 @@ fn move_values<T: Owned>(edit values: List<T>, survivors: Survivors) {
 fn Forest.release_spare_memory(edit self) {
   claim @saved_reads() == (old self).saved_reads()
   claim identical(@values, old @values) and @retired_ids == old @retired_ids
+  claim @tree.nodes() == (old @tree).nodes()
   claim every node: Node { @tree.path(node) == (old @tree).path(node) }
 
   if @values.size >= @peak_count / 16 { return }

@@ -388,6 +388,7 @@ pub fn Tree.prune(edit self, edit tips: [Node]) -> Survivors {
     tips[at] < @size() and @path(tips[at]) == result.renumbered((old self).path(tip))
   }
 
+  claim keeps_parents((old self).nodes(), @nodes(), result)
   claim links_read() + @saved_reads() <= 8 * (old @size() - 1)
 
   spec before = @links.nodes()
@@ -471,6 +472,7 @@ fn lowest_fork(links: LinkStore, floor: Node) -> Node {
 pub fn Tree.shrink_to_fit(edit self) {
   claim @size() == old @size()
   claim @saved_reads() == (old self).saved_reads()
+  claim @nodes() == (old self).nodes()
   claim every node: Node { @path(node) == (old self).path(node) }
 
   @links.shrink_to_fit()
@@ -488,6 +490,16 @@ pub spec fn Tree.path(self, node: Int) -> [Int] { path_in(@links.nodes(), node) 
 // Whether a node is on the path to any of `tips`.
 pub spec fn Tree.leads_to(self, tips: [Node], node: Int) -> Bool {
   paths.leads_to(@links.nodes(), tips, node)
+}
+
+// Whether each survivor is still directly above the same one.
+pub spec fn keeps_parents(before: [Links], after: [Links], survivors: Survivors) -> Bool {
+  every node, links in before {
+    if survivors.has(node) {
+      survivors.has(links.parent)
+        and after.get(survivors.kept_below(node))?.parent == survivors.kept_below(links.parent)
+    }
+  }
 }
 
 // The most links that later pushes can read in all, beyond four each. While pushes are in

@@ -27,3 +27,70 @@ proof fn growth_keeps_index<T: Owned + Key + Copy>(
   require is_index(before, first_nodes, count), after.has_grown_from(before)
   claim is_index(after, first_nodes, count)
 }
+
+proof fn sweep_keeps_firsts<T: Owned>(
+  before: Forest<T>,
+  keep: [Stack<T>],
+  after: Forest<T>,
+  replacements: [Stack<T>],
+  survivors: Survivors,
+) {
+  require is_swept(before, keep, after, replacements, survivors)
+  require keeps_parents(before.tree.nodes(), after.tree.nodes(), survivors)
+  claim every at, stack in keep {
+    every depth, entry in before.entries(stack) {
+      if before.is_first(entry) { after.is_first(after.entries(replacements[at])[depth]) }
+    }
+  } by {
+    prove survivors.has(entry)
+    if before.is_first(entry) { survivor_stays_first(before, after, survivors, entry) }
+  }
+}
+
+proof fn survivor_stays_first<T: Owned>(
+  before: Forest<T>,
+  after: Forest<T>,
+  survivors: Survivors,
+  entry: Int,
+) {
+  require are_moved(before.values, after.values, survivors)
+  require keeps_parents(before.tree.nodes(), after.tree.nodes(), survivors)
+  require survivors.has(entry), before.is_first(entry)
+  claim after.is_first(survivors.kept_below(entry))
+
+  numbers_keep_order(survivors)
+  number = survivors.kept_below(entry)
+  prove every earlier in 1..number {
+    not (after.below(earlier) == after.below(number)
+      and identical(after.values[earlier - 1], after.values[number - 1]))
+  } by {
+    source = survivors.old_number(earlier)
+    prove 0 < source < entry and survivors.has(source) and survivors.kept_below(source) == earlier
+    prove after.below(earlier) == survivors.kept_below(before.below(source))
+    prove after.below(number) == survivors.kept_below(before.below(entry))
+    prove (after.below(earlier) == after.below(number))
+      == (before.below(source) == before.below(entry))
+  }
+}
+
+pub proof fn growth_keeps_first<T: Owned>(
+  before: Forest<T>,
+  after: Forest<T>,
+  base: Stack<T>,
+  value: T,
+  top: Stack<T>,
+) {
+  require before.is_first_on(base, value, top), after.has_grown_from(before)
+  claim after.is_first_on(base, value, top)
+}
+
+pub proof fn first_is_unique<T: Owned>(
+  forest: Forest<T>,
+  base: Stack<T>,
+  value: T,
+  top: Stack<T>,
+  other: Stack<T>,
+) {
+  require forest.is_first_on(base, value, top), forest.is_first_on(base, value, other)
+  claim top == other
+}
