@@ -13,7 +13,7 @@ import ./stackforest {
 
 pub type Change = push(Stack<Text>, Text) | sweep(List<Stack<Text>>)
 
-pub data Work { pushes: Int = 0, entries_swept: i128 = 0 }
+pub data Work { pushes: i128 = 0, entries_swept: i128 = 0 }
 
 // A handle from before a sweep is refused for good, whatever is pushed or swept later.
 pub fn sweep_then_change(
@@ -148,6 +148,33 @@ fn sweep_keeping(
   prove forest.forest.starts_with(kept[1], kept[0])
   prove forest.forest.is_first(forest.forest.entries(kept[1])[depth])
   (kept[0], kept[1])
+}
+
+// Pushes still read a constant number of links each in all, however the two kinds are mixed.
+pub fn change_new_reusing_forest(changes: [MixedChange]) -> Work {
+  claim links_read() <= 5 * result.pushes + 9 * result.entries_swept
+
+  var forest = ReusingForest<Text>.new(), work = Work {}
+  for change in changes {
+    invariant links_read() + forest.saved_reads() <= 5 * work.pushes + 9 * work.entries_swept
+
+    match change {
+      :push_reusing(base, values) => {
+        work.pushes += values.size
+        _ = forest.push_all_reusing(base, values) catch _ { continue }
+      }
+      :plain(:push(base, value)) => {
+        work.pushes += 1
+        _ = forest.push(base, value) catch _ { continue }
+      }
+      :plain(:sweep(stacks)) => {
+        work.entries_swept += forest.entry_count()
+        _ = forest.sweep(stacks) catch _ { continue }
+      }
+    }
+  }
+
+  work
 }
 
 pub fn reuse_any_values(edit forest: ReusingForest<Text>, stack: Stack<Text>, values: [Text]) {
