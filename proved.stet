@@ -111,7 +111,6 @@ pub fn reuse_twice(
       }
       :plain(:push(other, pushed)) => {
         _ = forest.push(other, pushed) catch _ { continue }
-        proof growth_keeps_first(before, forest.forest, base, value, top)
       }
       :plain(:sweep(others)) =>
         (base, top) = sweep_keeping(edit forest, base, proof_only(value), top, others)
@@ -139,14 +138,9 @@ fn sweep_keeping(
   spec depth = before.entries(base).size
   var named: List<Stack<Text>> = [base, top]
   named.extend(others)
-  prove named[0] == base and named[1] == top
   kept = forest.sweep(named) catch _ { return (base, top) }
-  prove identical(forest.forest.contents(kept[0]), before.contents(base))
-  prove identical(forest.forest.contents(kept[1]), before.contents(top))
-  prove every low in 0..depth { before.is_shared(named[0], named[1], low) }
   prove every low in 0..depth { forest.forest.is_shared(kept[0], kept[1], low) }
   prove forest.forest.starts_with(kept[1], kept[0])
-  prove forest.forest.is_first(forest.forest.entries(kept[1])[depth])
   (kept[0], kept[1])
 }
 

@@ -89,7 +89,6 @@ fn pass_down(links: LinkStore, edit marks: Map<Node, Mark>, samples: ProofOnly<L
   proof skip_unmarked(tree, samples, marks, nodes[nodes.size - 1] + 1, tree.size)
   for at in reverse 1..nodes.size {
     invariant are_marked_down_to(tree, samples, marks, nodes[at - 1] + 1)
-    invariant marks.size == nodes.size and links_read() <= nodes.size - at
 
     node = nodes[at]
     proof parent_gets_row(tree, samples, node)

@@ -42,7 +42,6 @@ proof fn sweep_keeps_firsts<T: Owned>(
       if before.is_first(entry) { after.is_first(after.entries(replacements[at])[depth]) }
     }
   } by {
-    prove survivors.has(entry)
     if before.is_first(entry) { survivor_stays_first(before, after, survivors, entry) }
   }
 }
@@ -66,10 +65,6 @@ proof fn survivor_stays_first<T: Owned>(
   } by {
     source = survivors.old_number(earlier)
     prove 0 < source < entry and survivors.has(source) and survivors.kept_below(source) == earlier
-    prove after.below(earlier) == survivors.kept_below(before.below(source))
-    prove after.below(number) == survivors.kept_below(before.below(entry))
-    prove (after.below(earlier) == after.below(number))
-      == (before.below(source) == before.below(entry))
   }
 }
 

@@ -5,8 +5,6 @@ part of tally
 proof fn parent_gets_row(tree: [Links], samples: [NodeSample], node: Int) {
   require are_linked(tree), gets_row(tree, samples, node)
   claim gets_row(tree, samples, tree[node].parent)
-
-  paths.links_of(tree, node)
 }
 
 spec fn have_own_weights(samples: [NodeSample], marks: Map<Node, Mark>) -> Bool {
@@ -105,12 +103,6 @@ proof fn ways_are_marked(tree: [Links], samples: [NodeSample], marks: Map<Node, 
   } by {
     way_is_marked(tree, marks, node, sample.node)
   }
-
-  prove every node, _ in marks {
-    gathered(tree, samples, node, tree.size) == own_of(samples, node)
-  } by {
-    unfold gathered(tree, samples, node, tree.size)
-  }
 }
 
 proof fn way_is_marked(tree: [Links], marks: Map<Node, Mark>, low: Int, high: Int) {
@@ -119,17 +111,7 @@ proof fn way_is_marked(tree: [Links], marks: Map<Node, Mark>, low: Int, high: In
   decreases high
   claim marks.has(low)
 
-  way_goes_by_parent(tree, low, high)
   if low != high { way_is_marked(tree, marks, low, tree[high].parent) }
-}
-
-proof fn way_goes_by_parent(tree: [Links], low: Int, high: Int) {
-  require are_linked(tree), 0 <= low < tree.size, 0 <= high < tree.size
-  claim is_on_way(tree, low, high)
-    == (low == high or (low < high and is_on_way(tree, low, tree[high].parent)))
-
-  paths.links_of(tree, low)
-  paths.links_of(tree, high)
 }
 
 proof fn lowered_is_on_way(tree: [Links], tip: Int, limit: Int) {
@@ -140,8 +122,6 @@ proof fn lowered_is_on_way(tree: [Links], tip: Int, limit: Int) {
   claim 0 <= node < limit and node <= tip and is_on_way(tree, node, tip)
   claim if limit <= tree.size and is_on_way(tree, limit - 1, tip) { node == limit - 1 }
 
-  paths.links_of(tree, tip)
-  if limit <= tree.size { way_goes_by_parent(tree, limit - 1, tip) }
   if tip >= limit { lowered_is_on_way(tree, tree[tip].parent, limit) }
 }
 
@@ -152,7 +132,6 @@ proof fn lower_once_more(tree: [Links], tip: Int, node: Int) {
   spec last = lowered(tree, tip, node + 1)
   claim lowered(tree, tip, node) == if last == node { tree[node].parent } else { last }
 
-  paths.links_of(tree, tip)
   if tip > node { lower_once_more(tree, tree[tip].parent, node) }
 }
 
@@ -170,10 +149,6 @@ proof fn weight_moves_down(tree: [Links], samples: [NodeSample], node: Int, othe
   } by {
     lower_once_more(tree, sample.node, node)
   }
-
-  unfold gathered(tree, samples, other, node)
-  unfold gathered(tree, samples, other, node + 1)
-  unfold gathered(tree, samples, node, node + 1)
 }
 
 proof fn all_is_gathered(tree: [Links], samples: [NodeSample], node: Int) {
@@ -185,23 +160,12 @@ proof fn all_is_gathered(tree: [Links], samples: [NodeSample], node: Int) {
   } by {
     lowered_is_on_way(tree, sample.node, node + 1)
   }
-
-  unfold gathered(tree, samples, node, node + 1)
-}
-
-proof fn gathered_fits(tree: [Links], samples: [NodeSample], node: Int, limit: Int) {
-  require can_tally(tree, samples)
-  claim 0 <= gathered(tree, samples, node, limit) <= Int.max_value()
-
-  unfold gathered(tree, samples, node, limit)
 }
 
 proof fn pass_one_down(tree: [Links], samples: [NodeSample], node: Int) {
   require can_tally(tree, samples), 0 < node < tree.size
   claim tree[node].parent < node
-  claim 0 <= gathered(tree, samples, tree[node].parent, node) <= Int.max_value() by {
-    gathered_fits(tree, samples, tree[node].parent, node)
-  }
+  claim 0 <= gathered(tree, samples, tree[node].parent, node) <= Int.max_value()
 
   claim every other in 0..node {
     gathered(tree, samples, other, node)
@@ -238,7 +202,6 @@ proof fn skip_unmarked(
   if low < high {
     skip_unmarked(tree, samples, marks, low + 1, high)
     all_is_gathered(tree, samples, low)
-    prove total_of(tree, samples, low) == 0
     pass_one_down(tree, samples, low)
   }
 }
@@ -334,9 +297,6 @@ proof fn next_on_way(tree: [Links], parent: Int, node: Int) {
     and tree[child].parent == parent
     and is_on_way(tree, child, node)
 
-  way_goes_by_parent(tree, parent, node)
-  way_goes_by_parent(tree, parent, tree[node].parent)
-  paths.links_of(tree, node)
   if tree[node].parent != parent { next_on_way(tree, parent, tree[node].parent) }
 }
 
@@ -359,7 +319,6 @@ proof fn listing_above_is_complete(
   if child < branch {
     listing_above_is_complete(tree, samples, parent, child + 1, node)
   } else if child != node {
-    next_on_way(tree, child, node)
     listing_above_is_complete(tree, samples, child, child + 1, node)
   }
 }
@@ -370,15 +329,6 @@ spec fn are_in_order(tree: [Links], nodes: [Int]) -> Bool {
       comes_before(path_in(tree, nodes[earlier]), path_in(tree, nodes[later]))
     }
   }
-}
-
-proof fn join_in_order(tree: [Links], first: [Int], second: [Int]) {
-  require are_in_order(tree, first), are_in_order(tree, second)
-  require every earlier in first {
-    every later in second { comes_before(path_in(tree, earlier), path_in(tree, later)) }
-  }
-
-  claim are_in_order(tree, first + second)
 }
 
 proof fn parting_is_before(first: [Int], second: [Int], depth: Int) {
@@ -410,17 +360,11 @@ proof fn listing_above_is_sorted(tree: [Links], samples: [NodeSample], parent: I
       prove is_on_way(tree, child, earlier)
       parting_is_before(path_in(tree, earlier), path_in(tree, later), depth)
     }
-
-    join_in_order(tree, branch, rest)
   }
 
   listing_above_is_sound(tree, samples, parent, start)
   all = listing_above(tree, samples, parent, start)
-  prove every later in all { comes_before(path_in(tree, parent), path_in(tree, later)) } by {
-    parting_is_before(path_in(tree, parent), path_in(tree, later), depth)
-  }
-
-  join_in_order(tree, [parent], all)
+  prove every later in all { comes_before(path_in(tree, parent), path_in(tree, later)) }
 }
 
 proof fn rows_cover_marks(marks: Map<Node, Mark>, rows: [NodeRow]) {
