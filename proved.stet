@@ -177,6 +177,14 @@ pub fn reuse_any_values(edit forest: ReusingForest<Text>, stack: Stack<Text>, va
   _ = forest.push_all_reusing(stack, values) catch _ {}
 }
 
+// A user's `stet prove` proves the index again for their own values, and a proof treats optional
+// ones differently.
+pub fn reuse_optional(edit forest: ReusingForest<Text?>, stack: Stack<Text?>, value: Text?) {
+  claim never panics
+
+  _ = forest.push_reusing(stack, value) catch _ {}
+}
+
 pub fn tally_any_samples(forest: Forest<Int>, samples: [Sample<Int>]) {
   claim never panics
 

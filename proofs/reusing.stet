@@ -9,13 +9,16 @@ spec fn is_index<T: Owned + Key + Copy>(
   count: Int,
 ) -> Bool {
   count <= forest.values.size
-    and (every key, node in first_nodes {
-      0 < node <= count and key.0 == forest.below(node) and key.1 == forest.values[node - 1]
-    })
+    and (every key, node in first_nodes { 0 < node <= count and is_key_of(forest, key, node) })
     and every node in 1..count + 1 {
-      first_nodes.get((forest.below(node), forest.values[node - 1])) is some(first)
-        and first <= node
+      any key, first in first_nodes { first <= node and is_key_of(forest, key, node) }
     }
+}
+
+spec fn is_key_of<T: Owned>(forest: Forest<T>, key: (Node, T), node: Int) -> Bool {
+  0 < node <= forest.values.size
+    and key.0 == forest.below(node)
+    and identical(key.1, forest.values[node - 1])
 }
 
 proof fn growth_keeps_index<T: Owned + Key + Copy>(
