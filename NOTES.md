@@ -21,12 +21,6 @@
    other.
 
 ## Other rules
-- Of several entries that match a reusing push, it takes the one that was pushed first, whichever
-  kind of push made it, and also after sweeps.
-- A tally's rows start with the empty stack, and each is followed at once by those built on it.
-  Branches come in the order in which they were pushed, also after sweeps.
-- A tally fails if a weight is negative or the weights add up to more than 2^63 - 1. A refused
-  handle wins over that.
 - A reusing push of an empty list, and a tally at a weight of zero, still refuse an old handle.
 - The shared base of no stacks is the empty stack.
 - A push that's refused drops its value.

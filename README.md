@@ -1,7 +1,7 @@
 # stackforest
 A Stet package for many immutable stacks that share their lower parts in one store. It suits a
-search or a call tracer that holds thousands of sequences that differ only near the end. Pushing
-onto any stack returns a new handle of eight bytes, and leaves the old one usable.
+search, a call tracer or a profiler that holds thousands of sequences that differ only near the end.
+Pushing onto any stack returns a new handle of eight bytes, and leaves the old one usable.
 
 To add it to your project, run `stet add PATH/TO/THIS/FOLDER local/stackforest`.
 
@@ -80,9 +80,9 @@ These are methods of a `Forest<T>`, and n is the size of the stack.
 | `sweep(stacks)` | A replacement for each handle, having dropped all entries that they don't reach | Entries in the store, plus handles |
 | `has(stack)`, `entry_count()` | Whether a handle is accepted, and how many entries are stored | Constant |
 
-A `ReusingForest<T>` has all of those and two more, and its values have to be able to be a Map's
-keys. `ReusingForest.new(forest)` takes over a Forest with its entries and handles, and `.forest`
-lends it to a function that reads one.
+A `ReusingForest<T>` has all of those and two more, and takes any values that can be a Map's keys.
+`ReusingForest.new(forest)` takes over a Forest with its entries and handles, and `.forest` lends it
+to a function that reads one.
 
 | Call | What it returns | Time |
 |-|-|-|
@@ -116,6 +116,12 @@ first four billion take 12 more. Each level of the deepest stack adds up to 5 by
 the space that it frees for later pushes, until it leaves under a sixteenth of the most entries that
 the forest has had.
 
+Reusing pushes keep an index, with a copy of each entry's value and about 35 bytes more. A sweep
+drops it, and the next reusing push builds it again for all the entries that were kept. So with
+reusing pushes, each sweep costs that much even where the sweep itself skips entries. A tally needs
+about 80 bytes a row while it runs. The index and the tally use Maps, which hold up to 2^32 − 1
+items.
+
 Every entry has its skew-binary jump, which gives the times above for any shape of forest. Some
 common shapes are faster:
 - After a sweep, reading from the part that most of the kept stacks share takes constant time, and
@@ -135,6 +141,9 @@ In a forest of four million, with stacks up to two million deep, we measured abo
 0.3 µs for a random read, 2 µs for a search, 3 µs for the base of two stacks, and 10 ns an entry for
 a sweep (test/large.stet). Most of a query's time there is spent waiting for memory.
 
+With millions of entries, a reusing push of an Int took 20 to 250 ns, and a tally 250 to 450 ns a
+row. Storing 100,000 samples of 30 named frames took 50 ms and 532 entries, and their tally 2 ms.
+
 ## What's proved
 These hold for a forest of any shape and size, whichever shortcuts it takes.
 - A push returns the stack with one more value on top, and never changes what any existing handle
@@ -145,6 +154,16 @@ These hold for a forest of any shape and size, whichever shortcuts it takes.
 - The shared base is the deepest entry that all the stacks have.
 - A sweep keeps exactly the entries that the named handles reach. Each replacement is accepted and
   reads what its handle did, and two replacements share just the entries that their handles shared.
+  The entries stay in the order that they were pushed.
+- A reusing push returns the stack with the values on top, and never changes what any handle reads.
+  For each value it takes the first matching entry that was pushed, and it only makes one if there's
+  none. Doing it again gives the same entry and stores nothing, whatever is pushed or swept in
+  between, so long as the entry is kept.
+- A tally has one row for the empty stack, one for each entry that a sample has, and no others. Each
+  sample counts once in the total of every row that it's built on or equals, and in no other, and
+  only in its own stack's `own`. Each row is followed at once by those built on it, and branches are
+  in the order of their pushes. It fails with `InvalidWeights` just when the handles are accepted
+  and a weight is negative or their sum is too large.
 - A handle from before a sweep is refused, whatever is pushed or swept later. Two handles that a
   forest accepts are equal just if they have the same entries.
 - A call fails with `UnknownStack` just when `has` is false for a handle that it's given, and it
@@ -163,20 +182,24 @@ So are these limits on work. Here b is the number of binary digits in n (20 for 
 | `last_passing` | 9b | 3b runs of the test |
 | `shared_base` | 15b for each stack | 9b steps for each stack, where one step may move two walks |
 | `to_list` | 2n | |
+| `tally` | 2 for each row | |
 | All of a forest's pushes and sweeps together | 4 for each push, and 8 for each entry in the store at each sweep | |
+| The same in a `ReusingForest`, with both kinds of push | 5 for each value, and 9 for each entry at each sweep | |
 
 ### Where the proofs stop
 - They're checked for the types of value and the search tests that this project uses (proved.stet).
-  What your own test or your values' cleanups do isn't covered, and nor is running out of memory.
+  What your own test or your values' cleanups do isn't covered, and nor is running out of memory or
+  filling a Map.
 - The limits count links, and not time. They leave out guards, a list's growth, the moving of
-  values, and a sweep's passes over its handles and marks. A search's tests are counted at the one
-  helper that runs them.
-- `stet add` reports 24 unproved guards, 3 loops that may not end and 2 calls of `panic`, since it
+  values, a Map's lookups, a tally's sort and its passes over the samples, and a sweep's passes over
+  its handles and marks. A search's tests are counted at the one helper that runs them.
+- `stet add` reports 31 unproved guards, 5 loops that may not end and 2 calls of `panic`, since it
   doesn't use these proofs. The loops are proved to end. The guards are proved never to fail, but
   stay in the code. One panic is the one above, and the other could only stop a build.
 
 ## What's only tested
 - That a copy of a forest accepts the handles from before it was made, and then goes its own way.
+- That a `ReusingForest`'s reads, tally, plain push and sweep return what its Forest's do.
 - That a search passes on its test's failure, tests no entry twice, and doesn't run its test in some
   way that the proof doesn't count.
 - That a sweep or a refused push cleans up the values that it drops, and no others.
@@ -187,6 +210,6 @@ So are these limits on work. Here b is the number of binary digits in n (20 for 
 - That the guards take constant time, whichever of them your build keeps (test/guards.sh and
   test/importer.sh).
 
-The tests also run generated sequences of calls beside plain lists (tests/model.tests), and beside
-the code from before the tuning (tests/compare.tests). Entries past four billion are run by lowering
-that threshold.
+The tests also run generated sequences of calls beside plain lists (tests/model.tests and
+tests/reusing_model.tests), and beside the code from before the tuning (tests/compare.tests).
+Entries past four billion are run by lowering that threshold.
