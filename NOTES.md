@@ -1,10 +1,10 @@
 # Notes
 
 ## Open questions
-- **Is it acceptable that reusing pushes need a forest to be declared for them?** They're on
-  `ReusingForest<T>`, which has all of a `Forest<T>`'s calls too. Stet only hashes a value inside a
-  Map, and a type can only hold a Map of its values if all of them can be keys. So a `Forest` with
-  such a Map would stop taking floats and unique values.
+- **Should a recursive function's total count a sample once?** We've taken it that it should, since
+  the total is what's "spent in it and in whatever it calls". So [f, g, f] at 5 gives f (5, 5).
+  Adding up the totals of f's rows would give (5, 10), which is more than was spent in all, and
+  could overflow where the ordinary tally doesn't. None of the ticket's cases has recursion.
 
 ## Rules that must always hold
 1. A push gives me my stack with one more value on top, and never changes what any handle reads.
@@ -19,9 +19,15 @@
    the store, and never change what any handle reads.
 8. A tally counts each sample once in the total of every row that it's built on or equals, and in no
    other.
+9. In a tally by value, each value in my samples gets exactly one row, and the rows' own weights add
+   up to the weight of the samples that aren't empty.
+10. A tally by value changes nothing in the forest.
 
 ## Other rules
 - A reusing push of an empty list, and a tally at a weight of zero, still refuse an old handle.
+- A tally by value counts a sample once in the total of each value that it has, however often.
+- Its rows go by the highest own weight, then the highest total, then the value that the ordinary
+  tally shows first. It fails just when that tally would, and in the same way.
 - The shared base of no stacks is the empty stack.
 - A push that's refused drops its value.
 - A sweep may name a handle twice, and then returns the same replacement twice.
