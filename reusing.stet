@@ -144,6 +144,11 @@ pub fn ReusingForest.tally(self, samples: [Sample<T>]) -> List<Row<T>>
   @forest.tally(samples)
 }
 
+pub fn ReusingForest.tally_by_value(self, samples: [Sample<T>]) -> List<ValueRow<T>>
+    fails UnknownStack | InvalidWeights {
+  @forest.tally_by_value(samples)
+}
+
 // The claims above are written in terms of these definitions, which callers' proofs can use too.
 
 // Whether `top` is the stack that reusing pushes of these values onto `base` should give. Each of

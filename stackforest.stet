@@ -5,7 +5,7 @@
 
 pub module
 
-part reusing, proofs/reusing, proofs/stackforest
+part by_value, reusing, proofs/reusing, proofs/stackforest
 
 import ./links { Node, links_read, root }
 import ./skew { binary_digits }
