@@ -1,7 +1,8 @@
-// Compares reusing pushes with a model that searches a list of all the entries in the store.
-import stackforest { ReusingForest, Stack }
+// Compares reusing pushes with a model that searches a list of all the entries in the store, and
+// tallies by value with one that searches each sample.
+import stackforest { ReusingForest, Sample, Stack, ValueRow }
 
-// There are few values, so that many pushes find a match.
+// There are few values, so that many pushes find a match, and many stacks have a value twice.
 type Value = Int where 0 <= it <= 2
 type Values = List<Value> where it.size <= 5
 
@@ -100,4 +101,33 @@ test "a reusing push finds what a search of the whole store would" (steps: Steps
   set_time_limit(120s)
   var world = World {}
   for step in steps { world.run(step) }
+}
+
+// Weights are small, so that many are zero and many rows tie.
+type Weight = Int where 0 <= it <= 2
+
+fn World.check_tally_by_value(self, picks: [(Pick, Weight)]) {
+  sampled = picks.map(((pick, weight)) => (@picked(pick).entries.map(entry => entry.value), weight))
+  samples = picks.map(((pick, weight)) => Sample { stack: @picked(pick).stack, weight })
+  shown = @forest.tally(samples).map(row => @forest.to_list(row.stack).last())
+  var expected = Set.of(sampled.flat_map(((values, _)) => values)).keys().map(value => ValueRow {
+    value,
+    own: sampled.sum(((values, weight)) => if values.last() == value { Int(weight) } else { 0 }),
+    total: sampled.sum(((values, weight)) => if values.has(value) { Int(weight) } else { 0 }),
+  })
+
+  expected.sort_by(row => (-row.own, -row.total, shown.find(row.value) else panic("it's sampled")))
+  expect @forest.tally_by_value(samples) == expected
+}
+
+test "a tally by value gives what a search of each sample would" (
+  steps: Steps,
+  picks: List<(Pick, Weight)>,
+) {
+  set_time_limit(120s)
+  var world = World {}
+  for step in steps {
+    world.run(step)
+    world.check_tally_by_value(picks)
+  }
 }
