@@ -1,7 +1,7 @@
 // Runs each call on millions of entries, checks its answers and prints how long it took. Walking
 // from parent to parent would take hours here, so this also notices a call that's lost its jumps.
 import random
-import stackforest { Forest, ReusingForest, Row, Sample, Stack }
+import stackforest { Forest, ReusingForest, Row, Sample, Stack, ValueRow }
 
 const trunk_size = 2_000_000
 const branch_count = 10_000
@@ -11,6 +11,7 @@ const arm_size = 1_000_000
 const query_count = 200_000
 const fan_size = 1_000_000
 const sample_count = 100_000
+const value_count = 1_000_000
 
 // A stack of the numbers from 0 up, whose lowest `fork` entries are the trunk's.
 data Branch { stack: Stack<Int>, fork: Int }
@@ -179,6 +180,45 @@ fn tally_wide(forest: ReusingForest<Int>, fan: [Stack<Int>], edit rng: random.Rn
   if rows[1..] != fan.map(stack => Row { stack, own: 2, total: 2 }) { panic("a wide row is wrong") }
 }
 
+// Samples a stack of the numbers from 0 up. A tally by value that went through each sample's
+// values, or through the store, would take hours.
+fn tally_many_values() {
+  var forest = ReusingForest<Int>.new(), rows = List<ValueRow<Int>>()
+  deep = forest.push_all_reusing(Stack.empty(), List.filled_by(value_count, n => n))
+  samples = List.filled(sample_count, Sample { stack: deep, weight: 1 })
+  timed("tally_by_value, per value", 1, value_count, () => {
+    rows = forest.tally_by_value(samples)
+  })
+
+  top = ValueRow { value: value_count - 1, own: sample_count, total: sample_count }
+  rest = List.filled_by(value_count - 1, value => ValueRow { value, own: 0, total: sample_count })
+  if rows[0] != top or rows[1..] != rest { panic("a value's row is wrong") }
+
+  low = [Sample { stack: forest.truncate(deep, 3), weight: 1 }]
+  timed("tally_by_value of 3 rows", sample_count, 1, () => {
+    if forest.tally_by_value(low).size != 3 { panic("a small tally has the wrong number of rows") }
+  })
+}
+
+// Samples every depth of a stack that goes twice through the numbers. Looking down from each entry
+// for its value's earlier one would take hours.
+fn tally_recursion() {
+  var forest = Forest<Int>.new(), stack = Stack<Int>.empty()
+  var samples = List<Sample<Int>>(), rows = List<ValueRow<Int>>()
+  for n in 0..2 * value_count {
+    stack = forest.push(stack, n % value_count)
+    samples.push(Sample { stack, weight: 1 })
+  }
+
+  timed("tally_by_value, per recursive entry", 1, samples.size, () => {
+    rows = forest.tally_by_value(samples)
+  })
+
+  expected =
+    List.filled_by(value_count, value => ValueRow { value, own: 2, total: samples.size - value })
+  if rows != expected { panic("a recursive value's row is wrong") }
+}
+
 fn profile(edit rng: random.Rng) {
   var forest = ReusingForest<Int>.new()
   fan = fan_out(edit forest)
@@ -211,4 +251,6 @@ fn main() {
   fork_deeply(edit rng, in_turn: false)
   sweep_often()
   profile(edit rng)
+  tally_many_values()
+  tally_recursion()
 }
