@@ -25,9 +25,6 @@
 
 ## Other rules
 - A reusing push of an empty list, and a tally at a weight of zero, still refuse an old handle.
-- A tally by value counts a sample once in the total of each value that it has, however often.
-- Its rows go by the highest own weight, then the highest total, then the value that the ordinary
-  tally shows first. It fails just when that tally would, and in the same way.
 - The shared base of no stacks is the empty stack.
 - A push that's refused drops its value.
 - A sweep may name a handle twice, and then returns the same replacement twice.

@@ -27,8 +27,8 @@ fn main() {
 demo/main.stet is a longer example, which traces calls.
 
 ## A profiler
-A `ReusingForest` stores equal stacks once, and `tally` adds up the flame graph. This is
-demo/profiler.stet, where each capture counts for 10 ms.
+A `ReusingForest` stores equal stacks once, `tally` adds up the flame graph, and `tally_by_value`
+shows which functions cost the most. This is demo/profiler.stet, where each capture counts for 10 ms.
 
 ```stet
 import local/stackforest { ReusingForest, Sample, Stack }
@@ -51,6 +51,11 @@ fn main() {
     indent = "  ".repeat(forest.size(row.stack))
     Console.print("{indent}{forest.top(row.stack) else "all"}: {row.total} ms, {row.own} its own")
   }
+
+  Console.print("\nBy function:")
+  for row in forest.tally_by_value(samples) {
+    Console.print("  {row.value}: {row.own} ms its own, {row.total} in all")
+  }
 }
 ```
 
@@ -61,6 +66,13 @@ all: 50 ms, 0 its own
       read: 20 ms, 20 its own
       parse: 10 ms, 10 its own
     draw: 10 ms, 10 its own
+
+By function:
+  read: 20 ms its own, 20 in all
+  load: 10 ms its own, 40 in all
+  parse: 10 ms its own, 10 in all
+  draw: 10 ms its own, 10 in all
+  main: 0 ms its own, 50 in all
 ```
 
 ## The calls
@@ -77,6 +89,7 @@ These are methods of a `Forest<T>`, and n is the size of the stack.
 | `shared_base(stacks)` | The stack up to their deepest common entry, which may be empty | log n each |
 | `to_list(stack)` | A copy of its values, bottom first | n |
 | `tally(samples)` | A row for the empty stack, and one for each entry that a sample has | Samples, plus rows × log rows |
+| `tally_by_value(samples)` | A row for each value that a sample has, the costliest first | The same as `tally` |
 | `sweep(stacks)` | A replacement for each handle, having dropped all entries that they don't reach | Entries in the store, plus handles |
 | `has(stack)`, `entry_count()` | Whether a handle is accepted, and how many entries are stored | Constant |
 
@@ -98,6 +111,11 @@ to a function that reads one.
   at once by those built on it, and branches come in the order that they were pushed. A tally fails
   with `InvalidWeights` if a weight is negative or their sum is over 2^63 − 1, unless it has a
   handle to refuse.
+- **A tally by value** merges the rows that have equal top values, so it needs values that can be a
+  Map's keys. Its row has a `value`, its `own` weight (of the samples that have it on top) and its
+  `total` (of those that have it anywhere). A sample counts once in a total, even if a recursion put
+  the value in it many times. The highest `own` comes first, then the highest `total`, and then the
+  value that `tally` shows first. The empty stack gets no row. It fails just as `tally` does.
 - **After a sweep, every older handle is refused,** except the empty stack. A call that's given one
   fails with `UnknownStack`, and changes nothing.
 - **Use a handle only with its own forest.** As with an index into the wrong list, another forest

@@ -19,4 +19,9 @@ fn main() {
     indent = "  ".repeat(forest.size(row.stack))
     Console.print("{indent}{forest.top(row.stack) else "all"}: {row.total} ms, {row.own} its own")
   }
+
+  Console.print("\nBy function:")
+  for row in forest.tally_by_value(samples) {
+    Console.print("  {row.value}: {row.own} ms its own, {row.total} in all")
+  }
 }
