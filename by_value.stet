@@ -15,12 +15,63 @@ type Merged { own: Int = 0, total: Int = 0, right: Int = 0 }
 // highest total, and then the value that `tally` shows first. Its time has the same bound as that.
 pub fn Forest.tally_by_value<T: Owned + Key + Copy>(self, samples: [Sample<T>]) -> List<ValueRow<T>>
     fails UnknownStack | InvalidWeights {
+  spec has_all = every sample in samples { @has(sample.stack) }
+  spec weights_fit = (every sample in samples { sample.weight >= 0 })
+    and samples.sum(sample => sample.weight) <= Int.max_value()
+  claim (fails UnknownStack) == not has_all
+  claim (fails InvalidWeights) == (has_all and not weights_fit)
+
+  // Each value in the samples gets exactly one row, and no other value gets any.
+  claim if succeeds {
+    every sample in samples {
+      every value in @contents(sample.stack) {
+        any row in result { identical(row.value, value) }
+      }
+    }
+  }
+
+  claim if succeeds {
+    every row in result {
+      any sample in samples { @has_value(sample.stack, row.value) }
+    }
+  }
+
+  claim if succeeds { result.all_distinct(row => row.value) }
+
+  // A sample counts once in the total of each value that it has, and in the own weight of its top.
+  claim if succeeds {
+    every row in result {
+      row.own == @weight_on_top(samples, row.value)
+        and row.total == @weight_with(samples, row.value)
+    }
+  }
+
+  // No weight is lost or counted twice.
+  claim if succeeds {
+    result.sum(row => row.own)
+      == samples.sum(sample => if sample.stack.is_empty() { 0 } else { sample.weight })
+  }
+
   rows = @tally(samples)
+  prove @is_tally(samples, rows)
+  proof none_is_passed(self, samples, rows)
 
   // In a flame graph, a row is as wide as its total, and starts after the own weights of the rows
   // before it. So one that starts within an earlier row is built on it, and is in its total.
   var by_value = Map<T, Merged>(), left = 0
-  for row in rows {
+  for at, row in rows {
+    invariant left == passed_weight(samples, rows, at)
+    invariant are_merged(self, samples, rows, at, by_value)
+    invariant by_value.values().sum(merged => merged.own)
+      == left - if at > 0 { rows[0].own } else { 0 }
+
+    proof pass_row(self, samples, rows, at)
+    proof pass_row_for_all(self, samples, rows, at)
+    proof if @contents(row.stack).last() is some(value) {
+      pass_row_for(self, samples, rows, at, value)
+      unmet_has_no_weight(self, samples, rows, at, value)
+    }
+
     if @top(row.stack) is some(value) {
       edit merged = by_value.get_or_insert(value, Merged {})
       merged.own += row.own
@@ -33,9 +84,30 @@ pub fn Forest.tally_by_value<T: Owned + Key + Copy>(self, samples: [Sample<T>]) 
     left += row.own
   }
 
+  proof all_are_passed(self, samples, rows)
+  proof all_are_merged(self, samples, rows, by_value)
+
   // The Map has the values in the order that they were met, and the sort keeps that for a tie.
   var table =
     by_value.map((value, merged) => ValueRow { value, own: merged.own, total: merged.total })
   table.sort_by(row => (-row.own, -row.total))
   table
+}
+
+// The claims above are written in terms of these definitions, which callers' proofs can use too.
+
+pub spec fn Forest.has_value(self, stack: Stack<T>, value: T) -> Bool {
+  any each in @contents(stack) { identical(each, value) }
+}
+
+pub spec fn Forest.has_on_top(self, stack: Stack<T>, value: T) -> Bool {
+  @contents(stack).last() is some(top) and identical(top, value)
+}
+
+pub spec fn Forest.weight_with(self, samples: [Sample<T>], value: T) -> Int {
+  samples.sum(sample => if @has_value(sample.stack, value) { sample.weight } else { 0 })
+}
+
+pub spec fn Forest.weight_on_top(self, samples: [Sample<T>], value: T) -> Int {
+  samples.sum(sample => if @has_on_top(sample.stack, value) { sample.weight } else { 0 })
 }

@@ -189,6 +189,7 @@ pub fn tally_any_samples(forest: Forest<Int>, samples: [Sample<Int>]) {
   claim never panics
 
   _ = forest.tally(samples) catch _ {}
+  _ = forest.tally_by_value(samples) catch _ {}
 }
 
 // No stack has two rows, and nothing comes between a row and those that are built on it. So a flame

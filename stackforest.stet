@@ -5,9 +5,10 @@
 
 pub module
 
-part by_value, reusing, proofs/reusing, proofs/stackforest
+part by_value, reusing, proofs/by_value, proofs/reusing, proofs/stackforest
 
 import ./links { Node, links_read, root }
+import ./paths
 import ./skew { binary_digits }
 import ./survivors { Survivors, count_is_of_survivors, numbers_keep_order }
 import ./tally { NodeSample, comes_before }
