@@ -52,6 +52,17 @@ pub fn Forest.tally_by_value<T: Owned + Key + Copy>(self, samples: [Sample<T>]) 
       == samples.sum(sample => if sample.stack.is_empty() { 0 } else { sample.weight })
   }
 
+  claim if succeeds {
+    @tally(samples) returns shown and every later in 0..result.size {
+      every earlier in 0..later { @ranks_above(shown, result[earlier], result[later]) }
+    }
+  }
+
+  // It reads no more links than the ordinary tally may.
+  claim if succeeds {
+    @tally(samples) returns shown and links_read() <= 2 * shown.size
+  }
+
   rows = @tally(samples)
   prove @is_tally(samples, rows)
   proof none_is_passed(self, samples, rows)
@@ -62,23 +73,26 @@ pub fn Forest.tally_by_value<T: Owned + Key + Copy>(self, samples: [Sample<T>]) 
   for at, row in rows {
     invariant left == passed_weight(samples, rows, at)
     invariant are_merged(self, samples, rows, at, by_value)
+    invariant are_in_shown_order(self, rows, at, by_value.keys())
     invariant by_value.values().sum(merged => merged.own)
       == left - if at > 0 { rows[0].own } else { 0 }
 
     proof pass_row(self, samples, rows, at)
     proof pass_row_for_all(self, samples, rows, at)
-    proof if @contents(row.stack).last() is some(value) {
-      pass_row_for(self, samples, rows, at, value)
-      unmet_has_no_weight(self, samples, rows, at, value)
-    }
-
+    proof new_value_goes_last(self, rows, at, by_value.keys())
     if @top(row.stack) is some(value) {
+      prove @has_on_top(row.stack, value)
+      proof pass_row_for(self, samples, rows, at, value)
+      proof unmet_has_no_weight(self, samples, rows, at, value)
       edit merged = by_value.get_or_insert(value, Merged {})
+      prove @is_merged(samples, rows, at, value, merged)
       merged.own += row.own
       if left >= merged.right {
         merged.total += row.total
         merged.right = left + row.total
       }
+
+      prove @is_merged(samples, rows, at + 1, value, merged)
     }
 
     left += row.own
@@ -90,7 +104,10 @@ pub fn Forest.tally_by_value<T: Owned + Key + Copy>(self, samples: [Sample<T>]) 
   // The Map has the values in the order that they were met, and the sort keeps that for a tie.
   var table =
     by_value.map((value, merged) => ValueRow { value, own: merged.own, total: merged.total })
+  spec unsorted = table
+  prove identical(table.map(row => row.value), by_value.keys())
   table.sort_by(row => (-row.own, -row.total))
+  proof sort_ranks_rows(self, rows, unsorted, table)
   table
 }
 
@@ -102,6 +119,22 @@ pub spec fn Forest.has_value(self, stack: Stack<T>, value: T) -> Bool {
 
 pub spec fn Forest.has_on_top(self, stack: Stack<T>, value: T) -> Bool {
   @contents(stack).last() is some(top) and identical(top, value)
+}
+
+// The place of the first row of a tally that has the value on top.
+pub spec fn Forest.first_shown(self, rows: [Row<T>], value: T) -> Int {
+  rows.find_where(row => @has_on_top(row.stack, value)) else rows.size
+}
+
+pub spec fn Forest.ranks_above(
+  self,
+  shown: [Row<T>],
+  first: ValueRow<T>,
+  second: ValueRow<T>,
+) -> Bool {
+  if first.own != second.own { return first.own > second.own }
+  if first.total != second.total { return first.total > second.total }
+  @first_shown(shown, first.value) < @first_shown(shown, second.value)
 }
 
 pub spec fn Forest.weight_with(self, samples: [Sample<T>], value: T) -> Int {

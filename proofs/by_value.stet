@@ -84,6 +84,20 @@ spec fn Forest.weight_ahead(self, samples: [Sample<T>], rows: [Row<T>], at: Int,
   )
 }
 
+spec fn Forest.is_merged(
+  self,
+  samples: [Sample<T>],
+  rows: [Row<T>],
+  at: Int,
+  value: T,
+  merged: Merged,
+) -> Bool {
+  merged.own == @own_so_far(samples, rows, at, value)
+    and merged.total == @total_so_far(samples, rows, at, value)
+    and max(merged.right - passed_weight(samples, rows, at), 0)
+      == @weight_ahead(samples, rows, at, value)
+}
+
 spec fn are_merged<T: Owned + Key + Copy>(
   forest: Forest<T>,
   samples: [Sample<T>],
@@ -95,11 +109,7 @@ spec fn are_merged<T: Owned + Key + Copy>(
     if forest.contents(rows[earlier].stack).last() is some(value) { by_value.has(value) }
   })
     and every value, merged in by_value {
-      forest.is_met(rows, at, value)
-        and merged.own == forest.own_so_far(samples, rows, at, value)
-        and merged.total == forest.total_so_far(samples, rows, at, value)
-        and max(merged.right - passed_weight(samples, rows, at), 0)
-          == forest.weight_ahead(samples, rows, at, value)
+      forest.is_met(rows, at, value) and forest.is_merged(samples, rows, at, value, merged)
     }
 }
 
@@ -392,5 +402,55 @@ proof fn all_are_merged<T: Owned + Key + Copy>(
       and any sample in samples { forest.has_value(sample.stack, value) }
   } by {
     weights_are_whole(forest, samples, rows, value)
+  }
+}
+
+// Whether each value has been met, and they're in the order that the tally first shows them.
+spec fn are_in_shown_order<T: Owned>(
+  forest: Forest<T>,
+  rows: [Row<T>],
+  at: Int,
+  values: [T],
+) -> Bool {
+  opaque
+
+  (every value in values { forest.first_shown(rows, value) < at })
+    and every later in 0..values.size {
+      every earlier in 0..later {
+        forest.first_shown(rows, values[earlier]) < forest.first_shown(rows, values[later])
+      }
+    }
+}
+
+proof fn new_value_goes_last<T: Owned>(forest: Forest<T>, rows: [Row<T>], at: Int, values: [T]) {
+  require 0 <= at < rows.size, are_in_shown_order(forest, rows, at, values)
+  claim are_in_shown_order(forest, rows, at + 1, values)
+  claim if forest.contents(rows[at].stack).last() is some(value)
+      and not forest.is_met(rows, at, value) {
+    are_in_shown_order(forest, rows, at + 1, values + [value])
+  }
+
+  if forest.contents(rows[at].stack).last() is some(value) and not forest.is_met(rows, at, value) {
+    prove forest.first_shown(rows, value) == at
+  }
+}
+
+spec fn costs_more<T: Owned>(first: ValueRow<T>, second: ValueRow<T>) -> Bool {
+  first.own > second.own or (first.own == second.own and first.total > second.total)
+}
+
+proof fn sort_ranks_rows<T: Owned>(
+  forest: Forest<T>,
+  rows: [Row<T>],
+  unsorted: [ValueRow<T>],
+  table: [ValueRow<T>],
+) {
+  require are_in_shown_order(forest, rows, rows.size, unsorted.map(row => row.value))
+  require table.sorted((a, b) => costs_more(a, b)),
+    keeps_ties(table, unsorted, (a, b) => costs_more(a, b))
+  claim every later in 0..table.size {
+    every earlier in 0..later { forest.ranks_above(rows, table[earlier], table[later]) }
+  } by {
+    tied_items_kept_order(table, unsorted, earlier, later, (a, b) => costs_more(a, b))
   }
 }
