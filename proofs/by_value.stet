@@ -151,7 +151,6 @@ proof fn pass_row<T: Owned>(forest: Forest<T>, samples: [Sample<T>], rows: [Row<
   claim passed_weight(samples, rows, at + 1) == left + row.own
   claim 0 <= left and 0 <= row.own <= row.total and left + row.total <= Int.max_value()
 
-  upper_is_not_passed(forest, samples, rows, at)
   prove every sample in samples {
     not (forest.starts_with(sample.stack, row.stack) and is_passed(rows, at, sample.stack))
   }
@@ -339,7 +338,6 @@ proof fn value_has_row<T: Owned>(
 
   paths.path_to_member(forest.tree.nodes(), forest.node_in(stack), depth)
   lower = forest.stack_at(forest.entries(stack)[depth])
-  prove forest.has(lower) and forest.starts_with(stack, lower) and forest.is_sampled(samples, lower)
   prove forest.has_on_top(lower, forest.contents(stack)[depth])
 }
 
@@ -361,7 +359,6 @@ proof fn weights_are_whole<T: Owned>(
     any sample in samples { forest.has_value(sample.stack, value) }
   }
 
-  samples_have_rows(forest, samples, rows)
   prove every sample in samples {
     every depth, each in forest.contents(sample.stack) {
       forest.is_covered(rows, rows.size, each, sample.stack)
@@ -376,10 +373,6 @@ proof fn weights_are_whole<T: Owned>(
     }
   } by {
     covered_has_value(forest, rows, value, sample.stack)
-  }
-
-  prove every sample in samples {
-    forest.is_covered(rows, rows.size, value, sample.stack) == forest.has_value(sample.stack, value)
   }
 }
 
@@ -429,10 +422,6 @@ proof fn new_value_goes_last<T: Owned>(forest: Forest<T>, rows: [Row<T>], at: In
       and not forest.is_met(rows, at, value) {
     are_in_shown_order(forest, rows, at + 1, values + [value])
   }
-
-  if forest.contents(rows[at].stack).last() is some(value) and not forest.is_met(rows, at, value) {
-    prove forest.first_shown(rows, value) == at
-  }
 }
 
 spec fn costs_more<T: Owned>(first: ValueRow<T>, second: ValueRow<T>) -> Bool {
@@ -450,7 +439,5 @@ proof fn sort_ranks_rows<T: Owned>(
     keeps_ties(table, unsorted, (a, b) => costs_more(a, b))
   claim every later in 0..table.size {
     every earlier in 0..later { forest.ranks_above(rows, table[earlier], table[later]) }
-  } by {
-    tied_items_kept_order(table, unsorted, earlier, later, (a, b) => costs_more(a, b))
   }
 }
