@@ -256,6 +256,17 @@ proof fn pass_covered<T: Owned>(
     forest.is_covered(rows, at + 1, value, sample.stack)
       == forest.is_covered(rows, at, value, sample.stack)
   }
+
+  // The samples that stop being ahead are the row's own. Without this, the search is a long one.
+  prove every sample in samples {
+    if sample.stack == rows[at].stack {
+      forest.is_covered(rows, at, value, sample.stack)
+        and not is_passed(rows, at, sample.stack)
+        and is_passed(rows, at + 1, sample.stack)
+    } else {
+      is_passed(rows, at + 1, sample.stack) == is_passed(rows, at, sample.stack)
+    }
+  }
 }
 
 // Any other row comes after all that's in the value's total.
