@@ -402,6 +402,8 @@ pub fn Forest.tally(self, samples: [Sample<T>]) -> List<Row<T>>
     room -= sample.weight
   }
 
+  // Without this, an importer whose claims rely on the totals may not find their proof.
+  proof totals_are_of_stacks(self, samples, at_nodes)
   @tree.tally(at_nodes)
     .map(row => Row { stack: @stack_at(row.node), own: row.own, total: row.total })
 }
