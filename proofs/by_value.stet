@@ -307,6 +307,15 @@ proof fn pass_uncovered<T: Owned>(
   prove every sample in samples {
     if forest.starts_with(sample.stack, row.stack) { not is_passed(rows, at, sample.stack) }
   }
+
+  // All that's ahead now is built on this row. Without this, the search is a long one.
+  prove every sample in samples {
+    is_built_on = forest.starts_with(sample.stack, row.stack)
+    is_ahead = forest.is_covered(rows, at + 1, value, sample.stack)
+      and not is_passed(rows, at + 1, sample.stack)
+    is_ahead == (has_value and is_built_on and sample.stack != row.stack)
+      and if sample.stack == row.stack { is_built_on }
+  }
 }
 
 proof fn samples_have_rows<T: Owned>(forest: Forest<T>, samples: [Sample<T>], rows: [Row<T>]) {
