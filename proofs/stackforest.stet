@@ -164,10 +164,5 @@ proof fn totals_are_of_stacks<T: Owned>(
           0
         })
     }
-  } by {
-    prove every at, sample in samples {
-      paths.is_on_way(forest.tree.nodes(), node, at_nodes[at].node)
-        == forest.starts_with(sample.stack, forest.stack_at(node))
-    }
   }
 }
