@@ -28,7 +28,7 @@ demo/main.stet is a longer example, which traces calls.
 
 ## A profiler
 A `ReusingForest` stores equal stacks once, `tally` adds up the flame graph, and `tally_by_value`
-shows which functions cost the most. This is demo/profiler.stet, where each capture counts for 10 ms.
+shows which functions cost the most. This is demo/profiler.stet, where a capture counts for 10 ms.
 
 ```stet
 import local/stackforest { ReusingForest, Sample, Stack }
@@ -137,8 +137,8 @@ the forest has had.
 Reusing pushes keep an index, with a copy of each entry's value and about 35 bytes more. A sweep
 drops it, and the next reusing push builds it again for all the entries that were kept. So with
 reusing pushes, each sweep costs that much even where the sweep itself skips entries. A tally needs
-about 80 bytes a row while it runs. The index and the tally use Maps, which hold up to 2^32 − 1
-items.
+about 80 bytes a row while it runs. A tally by value runs one, and then copies each distinct value.
+The index and the tallies use Maps, which hold up to 2^32 − 1 items.
 
 Every entry has its skew-binary jump, which gives the times above for any shape of forest. Some
 common shapes are faster:
@@ -161,6 +161,7 @@ a sweep (test/large.stet). Most of a query's time there is spent waiting for mem
 
 With millions of entries, a reusing push of an Int took 20 to 250 ns, and a tally 250 to 450 ns a
 row. Storing 100,000 samples of 30 named frames took 50 ms and 532 entries, and their tally 2 ms.
+A tally by value of a million different Ints took 0.2 s and 90 MB.
 
 ## What's proved
 These hold for a forest of any shape and size, whichever shortcuts it takes.
@@ -182,6 +183,11 @@ These hold for a forest of any shape and size, whichever shortcuts it takes.
   only in its own stack's `own`. Each row is followed at once by those built on it, and branches are
   in the order of their pushes. It fails with `InvalidWeights` just when the handles are accepted
   and a weight is negative or their sum is too large.
+- A Forest's tally by value has one row for each value that a sample has, and no others. A sample
+  counts once in the total of each value that it has, and only in the `own` of its top. So the own
+  weights add up to the weight of the samples that aren't empty. The rows are in the order given
+  above. It fails just when a tally does, and in the same way. It can't change the forest, since the
+  compiler only lets it read that.
 - A handle from before a sweep is refused, whatever is pushed or swept later. Two handles that a
   forest accepts are equal just if they have the same entries.
 - A call fails with `UnknownStack` just when `has` is false for a handle that it's given, and it
@@ -201,23 +207,25 @@ So are these limits on work. Here b is the number of binary digits in n (20 for 
 | `shared_base` | 15b for each stack | 9b steps for each stack, where one step may move two walks |
 | `to_list` | 2n | |
 | `tally` | 2 for each row | |
+| `tally_by_value`, if it succeeds | 2 for each row of the ordinary tally | |
 | All of a forest's pushes and sweeps together | 4 for each push, and 8 for each entry in the store at each sweep | |
 | The same in a `ReusingForest`, with both kinds of push | 5 for each value, and 9 for each entry at each sweep | |
 
 ### Where the proofs stop
 - They're checked for the types of value and the search tests that this project uses (proved.stet).
   What your own test or your values' cleanups do isn't covered, and nor is running out of memory or
-  filling a Map.
+  filling a Map. They take the standard library's claims as given, such as those of its sort.
 - The limits count links, and not time. They leave out guards, a list's growth, the moving of
-  values, a Map's lookups, a tally's sort and its passes over the samples, and a sweep's passes over
-  its handles and marks. A search's tests are counted at the one helper that runs them.
-- `stet add` reports 31 unproved guards, 5 loops that may not end and 2 calls of `panic`, since it
+  values, a Map's lookups, the tallies' sorts and their passes over the samples and rows, and a
+  sweep's passes over its handles and marks. A search's tests are counted at the one helper that
+  runs them.
+- `stet add` reports 37 unproved guards, 5 loops that may not end and 2 calls of `panic`, since it
   doesn't use these proofs. The loops are proved to end. The guards are proved never to fail, but
   stay in the code. One panic is the one above, and the other could only stop a build.
 
 ## What's only tested
 - That a copy of a forest accepts the handles from before it was made, and then goes its own way.
-- That a `ReusingForest`'s reads, tally, plain push and sweep return what its Forest's do.
+- That a `ReusingForest`'s reads, tallies, plain push and sweep return what its Forest's do.
 - That a search passes on its test's failure, tests no entry twice, and doesn't run its test in some
   way that the proof doesn't count.
 - That a sweep or a refused push cleans up the values that it drops, and no others.
