@@ -164,7 +164,8 @@ row. Storing 100,000 samples of 30 named frames took 50 ms and 532 entries, and 
 A tally by value of a million different Ints took 0.2 s and 90 MB.
 
 ## What's proved
-These hold for a forest of any shape and size, whichever shortcuts it takes.
+These are proved for a `Forest` of any shape and size, and for the two reusing pushes. A
+`ReusingForest` hands its other calls to the Forest inside it, and that step is only tested.
 - A push returns the stack with one more value on top, and never changes what any existing handle
   reads.
 - `size`, `top`, `pop`, `get`, `truncate` and `to_list` give what a plain list would.
@@ -178,16 +179,14 @@ These hold for a forest of any shape and size, whichever shortcuts it takes.
   For each value it takes the first matching entry that was pushed, and it only makes one if there's
   none. Doing it again gives the same entry and stores nothing, whatever is pushed or swept in
   between, so long as the entry is kept.
-- A tally has one row for the empty stack, one for each entry that a sample has, and no others. Each
-  sample counts once in the total of every row that it's built on or equals, and in no other, and
-  only in its own stack's `own`. Each row is followed at once by those built on it, and branches are
-  in the order of their pushes. It fails with `InvalidWeights` just when the handles are accepted
-  and a weight is negative or their sum is too large.
-- A Forest's tally by value has one row for each value that a sample has, and no others. A sample
-  counts once in the total of each value that it has, and only in the `own` of its top. So the own
-  weights add up to the weight of the samples that aren't empty. The rows are in the order given
-  above. It fails just when a tally does, and in the same way. It can't change the forest, since the
-  compiler only lets it read that.
+- A tally has one row for the empty stack, one for each entry that a sample has, and no others. A
+  row's `own` is the weight of the samples that are exactly its stack, and its `total` adds those
+  that are built on it.
+- A tally by value has one row for each value that a sample has, and no others. A row's `own` is the
+  weight of the samples that have its value on top. Its `total` is that of the samples that have it
+  anywhere, each counted once. The own weights add up to the weight of the samples that aren't empty.
+- Both tallies list their rows in the order given under "The calls", and can't change the forest.
+  If the handles are accepted, they fail just when a weight is negative or the sum is over 2^63 − 1.
 - A handle from before a sweep is refused, whatever is pushed or swept later. Two handles that a
   forest accepts are equal just if they have the same entries.
 - A call fails with `UnknownStack` just when `has` is false for a handle that it's given, and it
@@ -195,8 +194,9 @@ These hold for a forest of any shape and size, whichever shortcuts it takes.
 - Every call ends, and none panics, unless `truncate` is given a negative size or a sweep runs out
   of ids. A forest has over 9 × 10^18 ids, and a sweep uses just one for each entry in the store.
 
-So are these limits on work. Here b is the number of binary digits in n (20 for a million), and for
-`shared_base` in the store's size. Every read of a parent or a jump is counted.
+These limits on work are proved too. They count each read of a link, which leads from an entry to
+its parent or along its jump. Here n is the stack's size, and b is the number of binary digits in n
+(20 for a million). For `shared_base`, the proved b is that of the whole store's size.
 
 | Call | Links that it reads, at most | Also at most |
 |-|-|-|
@@ -212,20 +212,24 @@ So are these limits on work. Here b is the number of binary digits in n (20 for 
 | The same in a `ReusingForest`, with both kinds of push | 5 for each value, and 9 for each entry at each sweep | |
 
 ### Where the proofs stop
-- They're checked for the types of value and the search tests that this project uses (proved.stet).
-  What your own test or your values' cleanups do isn't covered, and nor is running out of memory or
-  filling a Map. They take the standard library's claims as given, such as those of its sort.
+- The proofs are checked for the types of value that this project uses, such as Int and Text, and
+  for its own search tests (proved.stet). They don't cover what your test or your values' cleanups
+  do, running out of memory or filling a Map. They take the standard library's claims as given, such
+  as those of its sort.
 - The limits count links, and not time. They leave out guards, a list's growth, the moving of
   values, a Map's lookups, the tallies' sorts and their passes over the samples and rows, and a
   sweep's passes over its handles and marks. A search's tests are counted at the one helper that
   runs them.
 - `stet add` reports 37 unproved guards, 5 loops that may not end and 2 calls of `panic`, since it
-  doesn't use these proofs. The loops are proved to end. The guards are proved never to fail, but
-  stay in the code. One panic is the one above, and the other could only stop a build.
+  doesn't use these proofs. Here the loops are proved to end, and the guards never to fail, though
+  they stay in the code. One panic is for running out of ids, and the other could only stop a build.
+- Your own release may not use these proofs either. If your program says `must terminate`, it can be
+  rejected for this package's loops, as both examples above are.
 
 ## What's only tested
 - That a copy of a forest accepts the handles from before it was made, and then goes its own way.
-- That a `ReusingForest`'s reads, tallies, plain push and sweep return what its Forest's do.
+- That a `ReusingForest`'s reads, tallies, plain push and sweep return what its Forest's do, and add
+  no panic of their own.
 - That a search passes on its test's failure, tests no entry twice, and doesn't run its test in some
   way that the proof doesn't count.
 - That a sweep or a refused push cleans up the values that it drops, and no others.
