@@ -32,3 +32,35 @@ None of these breaks the spec.
    handle shows "tower". Going back to a saved copy can do the same. You've accepted this before.
 
 I agree with how NOTES.md answers its open question on recursion. I didn't run a forest out of ids.
+
+## 2027-01-07, a second review, at 7b5fe9f
+**No bug found.**
+
+### What I tried
+I looked where the first review didn't, mostly from projects that had added the package.
+- **Running out of ids.** I swept a stack of 400 million entries nonstop. After 22.9 billion sweeps,
+  in 21 minutes, it panicked as README.md says it will. Spot checks up to the last sweep read the
+  right values and refused old handles.
+- **JavaScript and Wasm.** The 67 tests pass on both. So do reads, searches and sweeps of a stack a
+  million deep, the ticket's case 6, and weights that add up to 2^63 − 1.
+- **A user's release,** which proves the reusing index again for the user's values. It passed and
+  ran right for 28 types, among them recursive ones and a record that holds a handle. A caller's
+  own claims about pushes, sweeps and a tally of records were proved, and `stet prove deps` passed.
+- **Cleanups.** In 500 random histories with 1.5 million values, each was cleaned up once, by the
+  sweep or refused push that dropped it or along with its forest, even if a search's test panicked.
+- **Tasks.** Eight that push to and sweep one shared profiler, and searches whose tests wait.
+- **Hidden slowness,** a million times each: pushing a value that's read from the same forest,
+  forests in a field or a Map, lending `.forest`, refused calls between reusing pushes, and eight
+  patterns of key that might hash alike. None took over a second.
+- **Memory.** At ten million entries, the store, the index and a tally take about what README.md
+  says, and a sweep gives it back. A profiler with a moving window stayed at 3 MB for ten million
+  samples.
+
+### For the owner to decide
+The first review's three questions stand. I have one more, and don't count it as a bug.
+1. **Is a tally by value fast enough when the values are large?** Its time grows with the size of
+   each row's value, even where the rows share one through a `Frozen`. I pushed a million frames of
+   `(source, line)`, with 50 different lines of one `Frozen<Text>` of 100 KB. `tally` took 0.16 s,
+   `tally_by_value` 10 s, and the first reusing push 21 s. With a text of 1 KB, the last two took
+   0.2 s and 0.3 s. The ticket's "same bound" holds if a Map's lookup counts as one step, which
+   seems fair, but README.md's table doesn't warn of this. A user can push an id for the text.
