@@ -51,6 +51,32 @@ test "after a sweep, a reusing push takes the first of the entries that were kep
   expect forest.to_list(fresh) == ["a", "b"] and forest.entry_count() == 2
 }
 
+test "a reusing push finds what a sweep skipped, and not what it dropped" {
+  var forest = ReusingForest<Text>.new()
+  _ = add(edit forest, ["a", "b", "x"])
+  var kept = add(edit forest, ["a", "b", "c", "d"])
+  for _ in 0..2 { kept = forest.sweep([kept])[0] }
+  expect add(edit forest, ["a", "b", "c", "d"]) == kept and forest.entry_count() == 4
+
+  _ = add(edit forest, ["a", "b", "x"])
+  expect forest.entry_count() == 5
+
+  _ = forest.sweep([forest.truncate(kept, 1)])
+  (z, c) = (add(edit forest, ["a", "z"]), add(edit forest, ["a", "b", "c"]))
+  expect forest.to_list(z) == ["a", "z"] and forest.to_list(c) == ["a", "b", "c"]
+  expect forest.entry_count() == 4
+}
+
+test "once the first entry on a skipped one is dropped, a reusing push takes the next" {
+  var forest = ReusingForest<Text>.new()
+  m = forest.sweep([forest.push(Stack.empty(), "m")])[0]
+  (a1, a2, a3) = (forest.push(m, "a"), forest.push(m, "a"), forest.push(m, "a"))
+  expect forest.push_reusing(m, "a") == a1
+
+  kept = forest.sweep([a3, a2])
+  expect add(edit forest, ["m", "a"]) == kept[1] and forest.entry_count() == 3
+}
+
 test "a handle from before a sweep is refused, even with nothing to push" {
   var forest = ReusingForest<Text>.new()
   stale = add(edit forest, ["a"])
