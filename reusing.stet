@@ -86,6 +86,12 @@ pub fn ReusingForest.sweep(edit self, keep: [Stack<T>]) -> List<Stack<T>> fails 
   claim if fails { identical(self, old self) and links_read() == 0 }
   claim if succeeds { links_read() + @saved_reads() <= 9 * old @entry_count() }
 
+  // The entries that it skips cost nothing, either now or when reusing pushes index the rest.
+  claim if succeeds {
+    links_read() + @unindexed_count()
+      <= 7 * (old @entry_count() - (old @forest).skipped_count(keep))
+  }
+
   replacements = @forest.sweep(keep)
   (@first_nodes, @indexed_count) = (Map(), 0)
   replacements

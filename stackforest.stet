@@ -470,6 +470,12 @@ pub fn Forest.sweep(edit self, keep: [Stack<T>]) -> List<Stack<T>> fails Unknown
   claim if succeeds { links_read() + @saved_reads() <= 8 * old @entry_count() }
   claim if fails { links_read() == 0 }
 
+  // It reads none for the entries that it skips, and the next sweep can skip them too.
+  spec skipped = (old self).skipped_count(keep)
+  claim if succeeds {
+    links_read() <= 6 * (old @entry_count() - skipped) and @tree.trunk >= skipped
+  }
+
   var tips = keep.map(stack => @node_of(stack))
   spec old_tips = tips
   prove every at, stack in keep { (old self).entries(stack) == (old @tree).path(old_tips[at]) }
@@ -603,6 +609,12 @@ pub spec fn Forest.saved_reads(self) -> Int {
   claim 0 <= result <= 2 * @entry_count()
 
   @tree.saved_reads()
+}
+
+// The entries that a sweep for these stacks skips. They're the lowest of a chain that an earlier
+// sweep found all of its stacks to share, as far up as these do and no push has branched from it.
+pub spec fn Forest.skipped_count(self, keep: [Stack<T>]) -> Int {
+  min(@tree.trunk, keep.map(stack => @node_in(stack)).min() else 0)
 }
 
 // The entries that the store had at each of its sweeps, added up. Each of them used up an id.

@@ -14,7 +14,7 @@ type Count = Int where 0 <= it <= Size.largest() - 64
 // The nodes up to `floor` all survive, so the blocks start there. They go on past `end`, which is
 // the number of nodes before the sweep.
 pub type Survivors {
-  floor: Node,
+  pub readonly floor: Node,
   pub readonly end: Size,
   blocks: List<Block>,
   pub readonly count: Size,
@@ -35,7 +35,7 @@ pub fn Survivors.find(links: LinkStore, tips: [Node], floor: Node) -> Survivors 
   require floor < links.size()
   proved require is_trunk(links.nodes(), floor), floor == root or not tips.is_empty()
   proved require every tip in tips { floor <= tip < links.size() }
-  claim result.end == links.size() and result.count > floor
+  claim result.end == links.size() and result.floor == floor and result.count > floor
   claim every node in 0..=floor { result.has(node) }
   claim every node in 1..links.size() { result.has(node) == leads_to(links.nodes(), tips, node) }
   claim every tip in tips { result.has(tip) }
@@ -171,7 +171,7 @@ pub inline fn Survivors.new_number(self, node: Node) -> Node {
 // Goes through the survivors whose numbers change, which are all those after the first dropped
 // node.
 pub fn Survivors.moves(self) -> Moves {
-  claim identical(result.survivors, self) and result.to > 0
+  claim identical(result.survivors, self) and result.to > @floor
   claim every node in 0..result.to { @has(node) and @kept_below(node) == node }
 
   var at: Size = 0

@@ -30,7 +30,7 @@ pub type Tree {
   jumps: JumpLengths,
   // The nodes up to this one are a chain, and all later ones are above it, so the number of each is
   // its height. A sweep finds it, so that the next one can skip it. A push may lower it.
-  trunk: Node,
+  pub readonly trunk: Node,
   spine: Spine,
   // The nodes before this one are in depth-first order, as a call tracer's are. That is, the parent
   // of each is on the way to the root from the node before it.
@@ -390,6 +390,8 @@ pub fn Tree.prune(edit self, edit tips: [Node]) -> Survivors {
 
   claim keeps_parents((old self).nodes(), @nodes(), result)
   claim links_read() + @saved_reads() <= 8 * (old @size() - 1)
+  spec skipped = min(old @trunk, (old tips).min() else root)
+  claim @trunk >= skipped and links_read() <= 6 * (old @size() - 1 - skipped)
 
   spec before = @links.nodes()
   floor = min(@trunk, tips.min() else root)
@@ -418,13 +420,13 @@ fn move_down(edit links: LinkStore, survivors: Survivors) {
   spec before = (old links).nodes()
   claim links.size() == min(survivors.count, old links.size())
   claim is_copy(before, links.nodes(), survivors)
-  claim links_read() <= 2 * (survivors.count - 1)
+  claim links_read() <= 2 * (survivors.count - 1 - survivors.floor)
 
   proof numbers_keep_order(survivors)
   for (from, to) in survivors.moves() {
     invariant identical(_rest.survivors, survivors)
     invariant links.size() == old links.size()
-    invariant links_read() <= 2 * (_rest.to - 1)
+    invariant links_read() <= 2 * (_rest.to - 1 - survivors.floor)
     invariant every node in 0..before.size {
       if survivors.has(node) {
         if survivors.kept_below(node) < _rest.to {
