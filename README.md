@@ -135,10 +135,12 @@ the space that it frees for later pushes, until it leaves under a sixteenth of t
 the forest has had.
 
 Reusing pushes keep an index, with a copy of each entry's value and about 35 bytes more. A sweep
-drops it, and the next reusing push builds it again for all the entries that were kept. So with
-reusing pushes, each sweep costs that much even where the sweep itself skips entries. A tally needs
-about 80 bytes a row while it runs. A tally by value runs one, and then copies each distinct value.
-The index and the tallies use Maps, which hold up to 2^32 − 1 items.
+drops it, and a later reusing push builds it again for the entries that were kept, apart from those
+that all the kept stacks share. Those need no index, so the entries that a sweep skips cost reusing
+pushes nothing.
+
+A tally needs about 80 bytes a row while it runs. A tally by value runs one, and then copies each
+distinct value. The index and the tallies use Maps, which hold up to 2^32 − 1 items.
 
 Every entry has its skew-binary jump, which gives the times above for any shape of forest. Some
 common shapes are faster:

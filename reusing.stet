@@ -7,19 +7,24 @@ part of stackforest
 pub type ReusingForest<T: Owned + Key + Copy> {
   // Pass this to a function that reads a Forest.
   pub readonly forest: Forest<T>,
-  // For a parent and a value, the first node that has both. It only covers the nodes up to
-  // `indexed_count`, and a reusing push catches up on the rest, so a plain push costs no more here.
+  // The nodes up to this one were the trunk at the last sweep. Each comes right after its parent,
+  // so it's that parent's first child whatever is pushed later, and can be found without the Map.
+  chain_top: Node,
+  // For a parent and a value, the first node after the chain that has both. It only covers the
+  // nodes up to `indexed_count`, and a reusing push catches up on the rest, so a plain push costs
+  // no more here.
   first_nodes: Map<(Node, T), Node>,
   indexed_count: Size,
-} where indexed_count <= forest.entry_count()
-  claim is_index(@forest, @first_nodes, @indexed_count)
+} where chain_top <= indexed_count <= forest.entry_count()
+  claim is_index(@forest, @chain_top, @first_nodes, @indexed_count)
 
 // Starts with an empty forest, or takes over one with all of its entries and handles.
 pub fn ReusingForest.new(take forest: Forest<T> = Forest.new()) -> ReusingForest<T> {
   claim identical(result.forest, old forest)
-    and result.unindexed_count() == (old forest).entry_count()
+    and result.unindexed_count() == (old forest).entry_count() - (old forest).tree.trunk
 
-  ReusingForest { forest, first_nodes: Map(), indexed_count: 0 }
+  trunk = forest.tree.trunk
+  ReusingForest { forest, chain_top: trunk, first_nodes: Map(), indexed_count: trunk }
 }
 
 // Returns a stack that has the value on top of the given one, and only makes an entry if the store
@@ -35,7 +40,10 @@ pub fn ReusingForest.push_reusing(edit self, stack: Stack<T>, take value: T) -> 
   // It reads five links at most, apart from any that earlier calls have paid for.
   claim links_read() + @saved_reads() <= (old self).saved_reads() + 5
 
-  key = (@forest.node_of(stack), value)
+  parent = @forest.node_of(stack)
+  if parent < @chain_top and @forest.values[parent] == value { return @forest.stack_at(parent + 1) }
+
+  key = (parent, value)
   @catch_up()
   if @first_nodes.get(key) is some(node) { return @forest.stack_at(node) }
   @push(stack, key.1)
@@ -63,14 +71,14 @@ pub fn ReusingForest.push_all_reusing(edit self, stack: Stack<T>, values: [T]) -
   top
 }
 
-// Indexes the nodes that are new since the last reusing push, or all of them after a sweep. They're
-// numbered in the order that they were pushed, so the first to have a key keeps it.
+// Indexes the nodes that are new since the last time, or after a sweep, all those after the chain.
+// They're numbered in the order that they were pushed, so the first to have a key keeps it.
 fn ReusingForest.catch_up(edit self) {
   claim identical(@forest, old @forest) and @indexed_count == @forest.entry_count()
   claim links_read() <= (old self).unindexed_count()
 
   for node in @indexed_count + 1..@forest.entry_count() + 1 {
-    invariant is_index(@forest, @first_nodes, node - 1)
+    invariant is_index(@forest, @chain_top, @first_nodes, node - 1)
     invariant links_read() <= node - 1 - @indexed_count
 
     key = (@forest.tree.parent(node), @forest.values[node - 1])
@@ -80,8 +88,8 @@ fn ReusingForest.catch_up(edit self) {
   @indexed_count = @forest.entry_count()
 }
 
-// Sweeps as a Forest does. The next reusing push then takes time in proportion to the entries that
-// were kept.
+// Sweeps as a Forest does. A later reusing push takes time in proportion to the entries that the
+// sweep went through and kept, and none for those that it skipped.
 pub fn ReusingForest.sweep(edit self, keep: [Stack<T>]) -> List<Stack<T>> fails UnknownStack {
   claim if fails { identical(self, old self) and links_read() == 0 }
   claim if succeeds { links_read() + @saved_reads() <= 9 * old @entry_count() }
@@ -92,8 +100,12 @@ pub fn ReusingForest.sweep(edit self, keep: [Stack<T>]) -> List<Stack<T>> fails 
       <= 7 * (old @entry_count() - (old @forest).skipped_count(keep))
   }
 
+  // The index is left with no copy of a value that was dropped.
+  claim if succeeds { @first_nodes.is_empty() }
+
   replacements = @forest.sweep(keep)
-  (@first_nodes, @indexed_count) = (Map(), 0)
+  trunk = @forest.tree.trunk
+  (@chain_top, @first_nodes, @indexed_count) = (trunk, Map(), trunk)
   replacements
 }
 
@@ -105,7 +117,7 @@ pub inline fn ReusingForest.push(edit self, stack: Stack<T>, take value: T) -> S
   claim links_read() + @saved_reads() <= (old self).saved_reads() + 5
 
   top = @forest.push(stack, value)
-  proof growth_keeps_index(old @forest, @forest, @first_nodes, @indexed_count)
+  proof growth_keeps_index(old @forest, @forest, @chain_top, @first_nodes, @indexed_count)
   top
 }
 

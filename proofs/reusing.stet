@@ -2,15 +2,20 @@
 
 part of stackforest
 
-// Whether a map has the parent and value of just the nodes up to `count`, with the first for each.
+// Whether the nodes up to `chain_top` are a chain, and a map has the parent and value of just the
+// later ones up to `count`, with the first of those for each.
 spec fn is_index<T: Owned + Key + Copy>(
   forest: Forest<T>,
+  chain_top: Int,
   first_nodes: Map<(Node, T), Node>,
   count: Int,
 ) -> Bool {
-  count <= forest.values.size
-    and (every key, node in first_nodes { 0 < node <= count and is_key_of(forest, key, node) })
-    and every node in 1..count + 1 {
+  0 <= chain_top <= count <= forest.values.size
+    and (every node in 1..chain_top + 1 { forest.below(node) == node - 1 })
+    and (every key, node in first_nodes {
+      chain_top < node <= count and is_key_of(forest, key, node)
+    })
+    and every node in chain_top + 1..count + 1 {
       any key, first in first_nodes { first <= node and is_key_of(forest, key, node) }
     }
 }
@@ -24,11 +29,12 @@ spec fn is_key_of<T: Owned>(forest: Forest<T>, key: (Node, T), node: Int) -> Boo
 proof fn growth_keeps_index<T: Owned + Key + Copy>(
   before: Forest<T>,
   after: Forest<T>,
+  chain_top: Int,
   first_nodes: Map<(Node, T), Node>,
   count: Int,
 ) {
-  require is_index(before, first_nodes, count), after.has_grown_from(before)
-  claim is_index(after, first_nodes, count)
+  require is_index(before, chain_top, first_nodes, count), after.has_grown_from(before)
+  claim is_index(after, chain_top, first_nodes, count)
 }
 
 proof fn sweep_keeps_firsts<T: Owned>(
