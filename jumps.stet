@@ -2,18 +2,18 @@
 
 import ./skew
 
-// A jump of rank r has the length 2^r - 1.
-type Rank = u8 where it <= 56
+// A jump of rank r has the length 2^r - 1. The root has no jump to take, and counts as rank 1 too,
+// so that the type alone shows that a walk by these lengths ends.
+type Rank = u8 where 1 <= it <= 56
 
 pub type JumpLengths { ranks: List<Rank> } where ranks.size > 0
-  claim every height in 1..@ranks.size { @ranks[height] > 0 }
-  claim every height, rank in @ranks { length_of(rank) <= height }
-  claim every height, rank in @ranks { length_of(rank) == skew.jump_length(height) }
+  claim every height, rank in @ranks { length_of(rank) <= max(height, 1) }
+  claim every height, rank in @ranks { length_of(rank) == max(skew.jump_length(height), 1) }
 
 pub fn JumpLengths.new() -> JumpLengths {
   claim result.size() == 1
 
-  JumpLengths { ranks: [0] }
+  JumpLengths { ranks: [1] }
 }
 
 // The number of heights that it has, from 0 up.
@@ -21,8 +21,8 @@ pub fn JumpLengths.size(self) -> Size { @ranks.size }
 
 pub inline fn JumpLengths.at(self, height: Int) -> Size {
   proved require 0 <= height < @size()
-  claim result > 0 or height == 0
-  claim result == skew.jump_length(height)
+  claim result > 0
+  claim result == max(skew.jump_length(height), 1)
 
   length_of(@ranks[height])
 }
@@ -34,7 +34,8 @@ pub fn JumpLengths.grow(edit self) {
 
   last = @ranks.size - 1
   rank = @ranks[last]
-  @ranks.push(if rank == @ranks[last - length_of(rank)] { rank + 1 } else { 1 })
+  landing = last - length_of(rank)
+  @ranks.push(if landing > 0 and rank == @ranks[landing] { rank + 1 } else { 1 })
 }
 
 // Keeps at most this many heights, and gives back the memory of the rest.

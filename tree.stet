@@ -58,6 +58,14 @@ pub inline fn Tree.step(self, node: Node, way: Way) -> Node {
   @links.follow(node, way)
 }
 
+// A user's release doesn't see from the tree's claims that a walk ends, so one that doesn't count
+// heights passes its steps through this guard.
+inline fn lower_than(node: Node, next: Node) -> Node {
+  require next < node
+
+  next
+}
+
 // The number of nodes, including the root.
 pub fn Tree.size(self) -> Size { @links.size() }
 
@@ -121,7 +129,7 @@ pub inline fn Tree.ancestor(self, start: Node, height: Size) -> Node {
   while level - length > height {
     // The walk never reads a height, but always knows the one that it's at.
     invariant @is_at(start, level, node) and height <= level
-    invariant length == skew.jump_length(level)
+    invariant length == max(skew.jump_length(level), 1)
     invariant has_taken(steps - skew.steps_down(level, height), 0)
     decreases level
 
@@ -232,11 +240,11 @@ pub inline fn Tree.ancestor_up_to(self, start: Node, limit: Node) -> Node {
     spec steps += 1
     proof paths.path_rises_from(@links.nodes(), @links.nodes()[node].jump, node)
     if @links.jump(node) >= limit {
-      node = @step(node, to_jump)
+      node = lower_than(node, @step(node, to_jump))
       @links.prefetch_from(node)
     } else {
       spec floor = max(floor, skew.landing(@height(node)))
-      node = @step(node, to_parent)
+      node = lower_than(node, @step(node, to_parent))
     }
   }
 
@@ -322,7 +330,7 @@ pub fn Tree.common_ancestor(self, first: Node, second: Node) -> Node {
 
     invariant Tree.step.calls.size + steps_left <= 9 * digits
     invariant links_read() + 4 * steps_left <= 15 * digits
-    decreases left + right
+    decreases left
 
     proof skew.parent_is_progress(level, floor)
     proof step_stays_on_way(self, first, level, left)
@@ -331,7 +339,7 @@ pub fn Tree.common_ancestor(self, first: Node, second: Node) -> Node {
 
     // They go down by their jumps, unless those would meet. That counts as one step.
     way = Int(@links.jump(left) != @links.jump(right))
-    (left, right) = (@step(left, way), @links.follow(right, way))
+    (left, right) = (lower_than(left, @step(left, way)), @links.follow(right, way))
     spec floor = if way == to_jump { floor } else { max(floor, skew.landing(level)) }
     spec level = if way == to_jump { skew.landing(level) } else { level - 1 }
     proof if left != right {
