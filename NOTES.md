@@ -23,6 +23,7 @@
    up to the weight of the samples that aren't empty.
 10. A tally by value changes nothing in the forest.
 11. Entries that a sweep skips cost my reusing pushes no more time than if I hadn't swept.
+12. A program that says `must terminate` can be released, whichever of the calls it makes.
 
 ## Other rules
 - A reusing push of an empty list, and a tally at a weight of zero, still refuse an old handle.

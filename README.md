@@ -222,11 +222,9 @@ its parent or along its jump. Here n is the stack's size, and b is the number of
   values, a Map's lookups, the tallies' sorts and their passes over the samples and rows, and a
   sweep's passes over its handles and marks. A search's tests are counted at the one helper that
   runs them.
-- `stet add` reports 37 unproved guards, 5 loops that may not end and 2 calls of `panic`, since it
-  doesn't use these proofs. Here the loops are proved to end, and the guards never to fail, though
-  they stay in the code. One panic is for running out of ids, and the other could only stop a build.
-- Your own release may not use these proofs either. If your program says `must terminate`, it can be
-  rejected for this package's loops, as both examples above are.
+- `stet add` reports 38 unproved guards and 2 calls of `panic`, since it doesn't use these proofs.
+  Here the guards are proved never to fail, though they stay in the code. One panic is for running
+  out of ids, and the other could only stop a build.
 
 ## What's only tested
 - That a copy of a forest accepts the handles from before it was made, and then goes its own way.
@@ -241,6 +239,8 @@ its parent or along its jump. Here n is the stack's size, and b is the number of
   and sizes in memory are only measured.
 - That the guards take constant time, whichever of them your build keeps (test/guards.sh and
   test/importer.sh).
+- That your program can say `must terminate` and be released, whichever of the calls it makes
+  (test/strict.sh).
 
 The tests also run generated sequences of calls beside plain lists (tests/model.tests and
 tests/reusing_model.tests), and beside the code from before the tuning (tests/compare.tests).

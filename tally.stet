@@ -44,9 +44,10 @@ fn mark_ways(links: LinkStore, samples: [NodeSample]) -> Map<Node, Mark> {
 
     invariant have_own_weights(samples[..at], marks)
 
-    // A walk stops where it meets an earlier one, so each node is passed once.
+    // A walk stops where it meets an earlier one, so each node is passed once. The root is marked
+    // too, but a user's release needs the test for it to see that the loop ends.
     var node = sample.node
-    while not marks.has(node) {
+    while node != root and not marks.has(node) {
       invariant marks.has(root) and links_read() <= marks.size
       invariant every done in samples[..at] { marks.has(done.node) }
       invariant gets_row(tree, samples, node) and (node == sample.node or marks.has(sample.node))
@@ -115,11 +116,14 @@ fn list_depth_first(
   spec all = listing_from(tree, samples, root)
   var rows = List<NodeRow>(), pending: List<Node> = [root]
   rows.reserve_exact(marks.size)
-  while pending.pop() is some(node) {
+
+  // Counting the rows shows a user's release that the loop ends, and never cuts the listing short.
+  proof listing_fits_marks(tree, samples, marks)
+  while rows.size < marks.size and pending.pop() is some(node) {
     invariant every waiting in pending { marks.has(waiting) }
     invariant rows.map(row => Int(row.node)) + listing_left(tree, samples, pending) == all
     invariant every row in rows { has_right_weights(tree, samples, row) }
-    decreases all.size - rows.size
+    decreases marks.size - rows.size
 
     proof all_is_gathered(tree, samples, node)
     mark = marks[node]

@@ -376,3 +376,18 @@ proof fn rows_cover_marks(marks: Map<Node, Mark>, rows: [NodeRow]) {
 
   pigeonhole(marks.entry_list(), entry => Int(entry.key), rows.map(row => Int(row.node)))
 }
+
+// Each node in the listing is marked, and none is there twice.
+proof fn listing_fits_marks(tree: [Links], samples: [NodeSample], marks: Map<Node, Mark>) {
+  require are_linked(tree), are_marked_down_to(tree, samples, marks, 1)
+  claim listing_from(tree, samples, root).size <= marks.size
+
+  listing_above_is_sound(tree, samples, root, 1)
+  listing_above_is_sorted(tree, samples, root, 1)
+  all = listing_from(tree, samples, root)
+  prove every later in 0..all.size {
+    every earlier in 0..later { all[earlier] != all[later] }
+  }
+
+  pigeonhole(all, node => node, marks.keys().map(node => Int(node)))
+}
