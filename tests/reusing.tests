@@ -1,4 +1,4 @@
-import stackforest { Forest, ReusingForest, Stack, UnknownStack }
+import stackforest { Forest, ReusingForest, Sample, Stack, UnknownStack }
 
 fn add(edit forest: ReusingForest<Text>, values: [Text]) -> Stack<Text> {
   forest.push_all_reusing(Stack.empty(), values)
@@ -117,6 +117,36 @@ test "a reusing forest has a forest's reads" {
   expect forest.pop(stack) == lower and forest.truncate(stack, 2) == lower
   expect forest.last_passing(stack, value => value < "c") == lower
   expect forest.forest.to_list(stack) == ["a", "b", "c"]
+}
+
+test "a depth that's out of range finds nothing" {
+  var forest = ReusingForest<Text>.new()
+  stack = add(edit forest, ["a", "b"])
+  expect forest.get(stack, 0) == "a" and forest.get(stack, 1) == "b"
+  expect forest.get(stack, each(Int.min_value(), -1, 2, Int.max_value())) is none
+}
+
+test "every call refuses a handle from before a sweep, and changes nothing" {
+  var forest = ReusingForest<Text>.new()
+  stale = add(edit forest, ["a", "b"])
+  fresh = forest.sweep([stale])[0]
+  expect not forest.has(stale)
+  expect forest.push(stale, "c") fails UnknownStack {}
+  expect forest.push_reusing(stale, "c") fails UnknownStack {}
+  expect forest.push_all_reusing(stale, ["c"]) fails UnknownStack {}
+  expect forest.size(stale) fails UnknownStack {}
+  expect forest.top(stale) fails UnknownStack {}
+  expect forest.pop(stale) fails UnknownStack {}
+  expect forest.get(stale, each(-1, 0, 2)) fails UnknownStack {}
+  expect forest.truncate(stale, each(0, 2)) fails UnknownStack {}
+  expect forest.last_passing(stale, _ => true) fails UnknownStack {}
+  expect forest.shared_base([stale]) fails UnknownStack {}
+  expect forest.to_list(stale) fails UnknownStack {}
+  expect forest.tally([Sample { stack: stale, weight: 0 }]) fails UnknownStack {}
+  expect forest.tally_by_value([Sample { stack: stale, weight: 0 }]) fails UnknownStack {}
+  expect forest.sweep([fresh, stale]) fails UnknownStack {}
+  expect forest.to_list(fresh) == ["a", "b"]
+  expect add(edit forest, ["a", "b"]) == fresh and forest.entry_count() == 2
 }
 
 // A handle's fields are private, so only a Map can hash one.
