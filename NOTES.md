@@ -24,6 +24,7 @@
 10. A tally by value changes nothing in the forest.
 11. Entries that a sweep skips cost my reusing pushes no more time than if I hadn't swept.
 12. A program that says `must terminate` can be released, whichever of the calls it makes.
+13. A call that both kinds of forest have answers and fails alike in both.
 
 ## Other rules
 - A reusing push of an empty list, and a tally at a weight of zero, still refuse an old handle.

@@ -166,8 +166,9 @@ row. Storing 100,000 samples of 30 named frames took 50 ms and 532 entries, and 
 A tally by value of a million different Ints took 0.2 s and 90 MB.
 
 ## What's proved
-These are proved for a `Forest` of any shape and size, and for the two reusing pushes. A
-`ReusingForest` hands its other calls to the Forest inside it, and that step is only tested.
+These are proved for a `Forest` of any shape and size, and for the two reusing pushes.
+- Each call that both kinds of forest have answers and fails in a `ReusingForest` just as it does in
+  the Forest inside, makes the same change to that, and adds no panic. So the rest holds for both.
 - A push returns the stack with one more value on top, and never changes what any existing handle
   reads.
 - `size`, `top`, `pop`, `get`, `truncate` and `to_list` give what a plain list would.
@@ -228,8 +229,8 @@ its parent or along its jump. Here n is the stack's size, and b is the number of
 
 ## What's only tested
 - That a copy of a forest accepts the handles from before it was made, and then goes its own way.
-- That a `ReusingForest`'s reads, tallies, plain push and sweep return what its Forest's do, and add
-  no panic of their own.
+- That a `ReusingForest`'s search runs its test on the same entries as a Forest's, and that its
+  `truncate` panics on a negative size too.
 - That a search passes on its test's failure, tests no entry twice, and doesn't run its test in some
   way that the proof doesn't count.
 - That a sweep or a refused push cleans up the values that it drops, and no others.

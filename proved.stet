@@ -6,9 +6,12 @@
 must only panic explicitly
 must terminate
 
+part proofs/common_calls
+
 import ./links { links_read }
 import ./stackforest {
-  Forest, ReusingForest, Row, Sample, Stack, first_is_unique, growth_keeps_first,
+  Forest, ReusingForest, Row, Sample, Stack, UnknownStack, ValueRow, first_is_unique,
+  growth_keeps_first,
 }
 
 pub type Change = push(Stack<Text>, Text) | sweep(List<Stack<Text>>)

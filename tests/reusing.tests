@@ -1,4 +1,6 @@
+import sim
 import stackforest { Forest, ReusingForest, Sample, Stack, UnknownStack }
+import tasks
 
 fn add(edit forest: ReusingForest<Text>, values: [Text]) -> Stack<Text> {
   forest.push_all_reusing(Stack.empty(), values)
@@ -147,6 +149,32 @@ test "every call refuses a handle from before a sweep, and changes nothing" {
   expect forest.sweep([fresh, stale]) fails UnknownStack {}
   expect forest.to_list(fresh) == ["a", "b"]
   expect add(edit forest, ["a", "b"]) == fresh and forest.entry_count() == 2
+}
+
+// The proofs that the two kinds of forest agree leave out a test that keeps state, and a call that
+// panics in a Forest. These two cover those.
+test "a search runs its test on the entries that a forest's does" (answers: List<Bool>) {
+  var forest = ReusingForest<Int>.new(), by_reusing = List<Int>(), by_plain = List<Int>()
+  stack = forest.push_all_reusing(Stack.empty(), List.filled_by(answers.size, n => n))
+  found = forest.last_passing(stack, value => {
+    by_reusing.push(value)
+    answers[by_reusing.size - 1]
+  })
+
+  expected = forest.forest.last_passing(stack, value => {
+    by_plain.push(value)
+    answers[by_plain.size - 1]
+  })
+
+  expect found == expected and by_reusing == by_plain
+}
+
+test "truncating to a negative size panics, as it does in a forest" {
+  sim.allow_panics(2)
+  var forest = ReusingForest<Text>.new()
+  (stack, size) = (add(edit forest, ["a"]), each(-1, Int.min_value()))
+  expect tasks.isolated(() => forest.forest.truncate(stack, size)) fails tasks.StopReport { .. }
+  expect tasks.isolated(() => forest.truncate(stack, size)) fails tasks.StopReport { .. }
 }
 
 // A handle's fields are private, so only a Map can hash one.
