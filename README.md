@@ -89,7 +89,7 @@ These are methods of a `Forest<T>`, and n is the size of the stack.
 | `shared_base(stacks)` | The stack up to their deepest common entry, which may be empty | log n each |
 | `to_list(stack)` | A copy of its values, bottom first | n |
 | `tally(samples)` | A row for the empty stack, and one for each entry that a sample has | Samples, plus rows × log rows |
-| `tally_by_value(samples)` | A row for each value that a sample has, the costliest first | The same as `tally` |
+| `tally_by_value(samples)` | A row for each value that a sample has, the costliest first | That of `tally`, plus the size of each of its rows' values |
 | `sweep(stacks)` | A replacement for each handle, having dropped all entries that they don't reach | Entries in the store, plus handles |
 | `has(stack)`, `entry_count()` | Whether a handle is accepted, and how many entries are stored | Constant |
 
@@ -99,7 +99,7 @@ to a function that reads one.
 
 | Call | What it returns | Time |
 |-|-|-|
-| `push_reusing(stack, value)` | The stack with the value on top, by an entry that the store already has if there is one | Constant on average |
+| `push_reusing(stack, value)` | The stack with the value on top, by an entry that the store already has if there is one | On average, constant plus the size of the value |
 | `push_all_reusing(stack, values)` | The stack after doing that for each value, bottom first | The same for each value |
 
 - **Sharing is by entry, and not by value.** Two plain pushes of equal values make two entries.
@@ -138,6 +138,12 @@ Reusing pushes keep an index, with a copy of each entry's value and about 35 byt
 drops it, and a later reusing push builds it again for the entries that were kept, apart from those
 that all the kept stacks share. Those need no index, so the entries that a sweep skips cost reusing
 pushes nothing.
+
+**Large values are slow in reusing pushes and in a tally by value.** Both hash and compare whole
+values, so their time grows with the size of each value, even one that's shared through a `Frozen`.
+One reusing push may also index all that plain pushes have stored, or that a sweep has kept. With a
+million frames that share one text of 100 KB, `tally` took 0.1 s, `tally_by_value` 11 s and the
+first reusing push 22 s. To avoid that, push a small id, and keep the large value in your own list.
 
 A tally needs about 80 bytes a row while it runs. A tally by value runs one, and then copies each
 distinct value. The index and the tallies use Maps, which hold up to 2^32 − 1 items.

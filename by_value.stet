@@ -12,7 +12,8 @@ type Merged { own: Int = 0, total: Int = 0, right: Int = 0 }
 
 // Returns a row for each value that any sample has. A sample counts once in a value's total, even
 // if it has the value many times, as in a recursion. The highest own weight comes first, then the
-// highest total, and then the value that `tally` shows first. Its time has the same bound as that.
+// highest total, and then the value that `tally` shows first. Its time has the same bound as that,
+// plus time that grows with the size of each entry's value.
 pub fn Forest.tally_by_value<T: Owned + Key + Copy>(self, samples: [Sample<T>]) -> List<ValueRow<T>>
     fails UnknownStack | InvalidWeights {
   spec has_all = every sample in samples { @has(sample.stack) }

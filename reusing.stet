@@ -29,7 +29,7 @@ pub fn ReusingForest.new(take forest: Forest<T> = Forest.new()) -> ReusingForest
 
 // Returns a stack that has the value on top of the given one, and only makes an entry if the store
 // has none with an equal value directly on that stack. Of several, it takes the one that was pushed
-// first. It takes amortized constant time.
+// first. It takes amortized constant time, plus time that grows with the value's size.
 pub fn ReusingForest.push_reusing(edit self, stack: Stack<T>, take value: T) -> Stack<T>
     fails UnknownStack {
   claim fails == not (old self).has(stack)
