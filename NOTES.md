@@ -1,10 +1,7 @@
 # Notes
 
 ## Open questions
-- **Should a recursive function's total count a sample once?** We've taken it that it should, since
-  the total is what's "spent in it and in whatever it calls". So [f, g, f] at 5 gives f (5, 5).
-  Adding up the totals of f's rows would give (5, 10), which is more than was spent in all, and
-  could overflow where the ordinary tally doesn't. None of the ticket's cases has recursion.
+None.
 
 ## Rules that must always hold
 1. A push gives me my stack with one more value on top, and never changes what any handle reads.
