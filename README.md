@@ -136,8 +136,8 @@ the forest has had.
 
 Reusing pushes keep an index, with a copy of each entry's value and about 35 bytes more. A sweep
 drops it, and a later reusing push builds it again for the entries that were kept, apart from those
-that all the kept stacks share. Those need no index, so the entries that a sweep skips cost reusing
-pushes nothing.
+that all the kept stacks share. Those need no index, so the entries that a sweep skips don't slow
+the reusing pushes after it.
 
 **Large values are slow in reusing pushes and in a tally by value.** Both hash and compare whole
 values, so their time grows with the size of each value, even one that's shared through a `Frozen`.
@@ -151,7 +151,7 @@ distinct value. The index and the tallies use Maps, which hold up to 2^32 − 1 
 Every entry has its skew-binary jump, which gives the times above for any shape of forest. Some
 common shapes are faster:
 - After a sweep, reading from the part that most of the kept stacks share takes constant time, and
-  later sweeps skip the part that all of them share.
+  later sweeps skip the part that all of them share, up to where a newer push branches from it.
 - Entries that were pushed one on another, with no push in between, are read with a shorter walk
   and copied in one piece.
 - While each push is onto the newest stack or a lower part of it, as in a call tracer, the shared
@@ -169,7 +169,8 @@ a sweep (test/large.stet). Most of a query's time there is spent waiting for mem
 
 With millions of entries, a reusing push of an Int took 20 to 250 ns, and a tally 250 to 450 ns a
 row. Storing 100,000 samples of 30 named frames took 50 ms and 532 entries, and their tally 2 ms.
-A tally by value of a million different Ints took 0.2 s and 90 MB.
+A tally by value of a million different Ints took 0.2 s and 90 MB. A search that made 20 million
+reusing pushes and 20,000 sweeps took 0.6 s (test/sweeping.stet).
 
 ## What's proved
 These are proved for a `Forest` of any shape and size, and for the two reusing pushes.
@@ -187,7 +188,7 @@ These are proved for a `Forest` of any shape and size, and for the two reusing p
 - A reusing push returns the stack with the values on top, and never changes what any handle reads.
   For each value it takes the first matching entry that was pushed, and it only makes one if there's
   none. Doing it again gives the same entry and stores nothing, whatever is pushed or swept in
-  between, so long as the entry is kept.
+  between, so long as the entry is kept. A sweep leaves no copy of a value in the index.
 - A tally has one row for the empty stack, one for each entry that a sample has, and no others. A
   row's `own` is the weight of the samples that are exactly its stack, and its `total` adds those
   that are built on it.
@@ -217,6 +218,7 @@ its parent or along its jump. Here n is the stack's size, and b is the number of
 | `to_list` | 2n | |
 | `tally` | 2 for each row | |
 | `tally_by_value`, if it succeeds | 2 for each row of the ordinary tally | |
+| `sweep` | 6 for each entry that it doesn't skip | In a `ReusingForest`, 7 if each entry that it leaves to be indexed counts as a link |
 | All of a forest's pushes and sweeps together | 4 for each push, and 8 for each entry in the store at each sweep | |
 | The same in a `ReusingForest`, with both kinds of push | 5 for each value, and 9 for each entry at each sweep | |
 
@@ -242,8 +244,9 @@ its parent or along its jump. Here n is the stack's size, and b is the number of
 - That a sweep or a refused push cleans up the values that it drops, and no others.
 - That a forest finds the shapes under "Speed and size". The proofs show that its shortcuts are
   right, and not that it takes them.
-- That no call is far slower than it should be on millions of entries (test/large.stet). Exact times
-  and sizes in memory are only measured.
+- That no call is far slower than it should be on millions of entries (test/large.stet), and that
+  reusing pushes stay fast between frequent sweeps (test/sweeping.stet). Exact times and sizes in
+  memory are only measured.
 - That the guards take constant time, whichever of them your build keeps (test/guards.sh and
   test/importer.sh).
 - That your program can say `must terminate` and be released, whichever of the calls it makes
