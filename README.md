@@ -175,7 +175,8 @@ reusing pushes and 20,000 sweeps took 0.6 s (test/sweeping.stet).
 ## What's proved
 These are proved for a `Forest` of any shape and size, and for the two reusing pushes.
 - Each call that both kinds of forest have answers and fails in a `ReusingForest` just as it does in
-  the Forest inside, makes the same change to that, and adds no panic. So the rest holds for both.
+  the Forest inside, makes the same change to that, and adds no panic. So the rest of this list
+  holds for both.
 - A push returns the stack with one more value on top, and never changes what any existing handle
   reads.
 - `size`, `top`, `pop`, `get`, `truncate` and `to_list` give what a plain list would.
@@ -206,7 +207,8 @@ These are proved for a `Forest` of any shape and size, and for the two reusing p
 
 These limits on work are proved too. They count each read of a link, which leads from an entry to
 its parent or along its jump. Here n is the stack's size, and b is the number of binary digits in n
-(20 for a million). For `shared_base`, the proved b is that of the whole store's size.
+(20 for a million). For `shared_base`, the proved b is that of the whole store's size. The limits on
+reads and tallies are proved for a `Forest`, to which a `ReusingForest` hands those calls.
 
 | Call | Links that it reads, at most | Also at most |
 |-|-|-|
