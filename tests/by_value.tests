@@ -1,14 +1,5 @@
 import stackforest { Forest, InvalidWeights, ReusingForest, Sample, Stack, UnknownStack, ValueRow }
-
-fn add(edit forest: ReusingForest<Text>, values: [Text]) -> Stack<Text> {
-  forest.push_all_reusing(Stack.empty(), values)
-}
-
-fn at<T>(stack: Stack<T>, weight: Int) -> Sample<T> { Sample { stack, weight } }
-
-fn describe(rows: [ValueRow<Text>]) -> Text {
-  rows.map(row => "{row.value} ({row.own}, {row.total})").join(", ")
-}
+import ./helpers { add, at, describe_value_rows }
 
 test "a function that's called from several places gets one row" {
   var forest = ReusingForest<Text>.new()
@@ -19,7 +10,7 @@ test "a function that's called from several places gets one row" {
     at(add(edit forest, ["main", "load"]), 1),
   ]
 
-  expect describe(forest.tally_by_value(samples))
+  expect describe_value_rows(forest.tally_by_value(samples))
     == "read (7, 7), parse (7, 7), load (1, 11), main (0, 15), draw (0, 4)"
   expect forest.entry_count() == 6
 }
@@ -32,7 +23,7 @@ test "a tie in own weight goes to the higher total" {
     at(add(edit forest, ["b", "c"]), 1),
   ]
 
-  expect describe(forest.tally_by_value(samples)) == "b (2, 3), a (2, 2), c (1, 1)"
+  expect describe_value_rows(forest.tally_by_value(samples)) == "b (2, 3), a (2, 2), c (1, 1)"
 }
 
 test "equal values from plain pushes are merged" {
@@ -40,7 +31,8 @@ test "equal values from plain pushes are merged" {
   a1 = forest.push(Stack.empty(), "a")
   a2 = forest.push(Stack.empty(), "a")
   b = forest.push(a2, "b")
-  expect describe(forest.tally_by_value([at(b, 2), at(a1, 1), at(b, 3)])) == "b (5, 5), a (1, 6)"
+  expect describe_value_rows(forest.tally_by_value([at(b, 2), at(a1, 1), at(b, 3)]))
+    == "b (5, 5), a (1, 6)"
 }
 
 test "values at weight zero get rows in the tally's order, and the empty stack gets none" {
@@ -51,10 +43,10 @@ test "values at weight zero get rows in the tally's order, and the empty stack g
   _ = add(edit forest, ["s"])
   empty = at(Stack<Text>.empty(), 9)
   rows = "p (0, 0), r (0, 0), q (0, 0)"
-  expect describe(forest.tally_by_value([at(q, 0), at(r, 0), empty])) == rows
+  expect describe_value_rows(forest.tally_by_value([at(q, 0), at(r, 0), empty])) == rows
 
   kept = forest.sweep([q, r])
-  expect describe(forest.tally_by_value([at(kept[0], 0), at(kept[1], 0), empty])) == rows
+  expect describe_value_rows(forest.tally_by_value([at(kept[0], 0), at(kept[1], 0), empty])) == rows
   expect forest.tally_by_value([]).is_empty() and forest.tally_by_value([empty]).is_empty()
 }
 
@@ -63,7 +55,8 @@ test "it fails as the ordinary tally does" {
   a = add(edit forest, ["a"])
   b = add(edit forest, ["b"])
   most = Int.max_value()
-  expect describe(forest.tally_by_value([at(a, most), at(b, 0)])) == "a ({most}, {most}), b (0, 0)"
+  expect describe_value_rows(forest.tally_by_value([at(a, most), at(b, 0)]))
+    == "a ({most}, {most}), b (0, 0)"
   expect forest.tally_by_value([
     at(a, most),
     at(b, 0),
@@ -84,14 +77,14 @@ test "a recursive function's total counts each sample once" {
     at(add(edit forest, ["g", "f", "h"]), 4),
   ]
 
-  expect describe(forest.tally_by_value(samples)) == "f (6, 12), h (4, 4), g (2, 11)"
+  expect describe_value_rows(forest.tally_by_value(samples)) == "f (6, 12), h (4, 4), g (2, 11)"
 }
 
 test "a recursion at the largest weight doesn't overflow" {
   var forest = ReusingForest<Text>.new()
   most = Int.max_value()
   samples = [at(add(edit forest, ["f", "f", "f"]), most), at(add(edit forest, ["g", "f"]), 0)]
-  expect describe(forest.tally_by_value(samples)) == "f ({most}, {most}), g (0, 0)"
+  expect describe_value_rows(forest.tally_by_value(samples)) == "f ({most}, {most}), g (0, 0)"
 }
 
 test "a value that's none gets a row, unlike the empty stack" {

@@ -1,10 +1,7 @@
 import sim
 import stackforest { Forest, ReusingForest, Sample, Stack, UnknownStack }
 import tasks
-
-fn add(edit forest: ReusingForest<Text>, values: [Text]) -> Stack<Text> {
-  forest.push_all_reusing(Stack.empty(), values)
-}
+import ./helpers { add }
 
 // By plain pushes, puts "a" on the empty stack twice, and "b" on the second of those.
 fn push_twins(edit forest: ReusingForest<Text>) -> (Stack<Text>, Stack<Text>, Stack<Text>) {

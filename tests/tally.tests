@@ -1,16 +1,5 @@
 import stackforest { Forest, InvalidWeights, ReusingForest, Row, Sample, Stack, UnknownStack }
-
-fn add(edit forest: ReusingForest<Text>, values: [Text]) -> Stack<Text> {
-  forest.push_all_reusing(Stack.empty(), values)
-}
-
-fn at<T>(stack: Stack<T>, weight: Int) -> Sample<T> { Sample { stack, weight } }
-
-fn describe(forest: ReusingForest<Text>, samples: [Sample<Text>]) -> Text {
-  forest.tally(samples)
-    .map(row => "{forest.top(row.stack) else "empty"} ({row.own}, {row.total})")
-    .join(", ")
-}
+import ./helpers { add, at, describe_rows }
 
 test "rows are depth first, with branches in the order of their pushes, also after a sweep" {
   var forest = ReusingForest<Text>.new()
@@ -29,10 +18,10 @@ test "rows are depth first, with branches in the order of their pushes, also aft
   ]
 
   rows = "empty (6, 21), main (0, 15), load (1, 11), read (3, 3), parse (7, 7), draw (4, 4)"
-  expect describe(forest, samples) == rows
+  expect describe_rows(forest, forest.tally(samples)) == rows
 
   samples.push(at(idle, 0))
-  expect describe(forest, samples) == "{rows}, idle (0, 0)"
+  expect describe_rows(forest, forest.tally(samples)) == "{rows}, idle (0, 0)"
 
   named = [idle, parse, draw, reading, load]
   replacements = forest.sweep(named)
@@ -40,7 +29,7 @@ test "rows are depth first, with branches in the order of their pushes, also aft
     if named.find(sample.stack) is some(place) { sample.stack = replacements[place] }
   }
 
-  expect describe(forest, samples) == "{rows}, idle (0, 0)"
+  expect describe_rows(forest, forest.tally(samples)) == "{rows}, idle (0, 0)"
 }
 
 test "separate entries get separate rows, even if their values are equal" {
@@ -63,7 +52,7 @@ test "no weight may be negative, and their sum has to fit" {
   a = add(edit forest, ["a"])
   b = add(edit forest, ["b"])
   most = Int.max_value()
-  expect describe(forest, [at(a, most), at(b, 0)])
+  expect describe_rows(forest, forest.tally([at(a, most), at(b, 0)]))
     == "empty (0, {most}), a ({most}, {most}), b (0, 0)"
   expect forest.tally([at(a, most), at(b, 1)]) fails InvalidWeights {}
   expect forest.tally([at(a, 5), at(a, each(-1, Int.min_value()))]) fails InvalidWeights {}
