@@ -76,19 +76,6 @@ test "once the first entry on a skipped one is dropped, a reusing push takes the
   expect add(edit forest, ["m", "a"]) == kept[1] and forest.entry_count() == 3
 }
 
-test "a handle from before a sweep is refused, even with nothing to push" {
-  var forest = ReusingForest<Text>.new()
-  stale = add(edit forest, ["a"])
-  _ = add(edit forest, ["b"])
-  fresh = forest.sweep([stale])[0]
-  expect forest.push_reusing(stale, "c") fails UnknownStack {}
-  expect forest.push_all_reusing(stale, ["c"]) fails UnknownStack {}
-  expect forest.push_all_reusing(stale, []) fails UnknownStack {}
-  expect forest.push(stale, "c") fails UnknownStack {}
-  expect forest.sweep([stale]) fails UnknownStack {}
-  expect forest.entry_count() == 1 and add(edit forest, ["a"]) == fresh
-}
-
 test "a copy reuses its own entries, and not the original's later ones" {
   var original = ReusingForest<Text>.new()
   _ = add(edit original, ["a"])
@@ -128,11 +115,13 @@ test "a depth that's out of range finds nothing" {
 test "every call refuses a handle from before a sweep, and changes nothing" {
   var forest = ReusingForest<Text>.new()
   stale = add(edit forest, ["a", "b"])
+  if each(false, true) { _ = add(edit forest, ["abandoned"]) }
   fresh = forest.sweep([stale])[0]
   expect not forest.has(stale)
   expect forest.push(stale, "c") fails UnknownStack {}
   expect forest.push_reusing(stale, "c") fails UnknownStack {}
   expect forest.push_all_reusing(stale, ["c"]) fails UnknownStack {}
+  expect forest.push_all_reusing(stale, []) fails UnknownStack {}
   expect forest.size(stale) fails UnknownStack {}
   expect forest.top(stale) fails UnknownStack {}
   expect forest.pop(stale) fails UnknownStack {}
@@ -143,6 +132,7 @@ test "every call refuses a handle from before a sweep, and changes nothing" {
   expect forest.to_list(stale) fails UnknownStack {}
   expect forest.tally([Sample { stack: stale, weight: 0 }]) fails UnknownStack {}
   expect forest.tally_by_value([Sample { stack: stale, weight: 0 }]) fails UnknownStack {}
+  expect forest.sweep([stale]) fails UnknownStack {}
   expect forest.sweep([fresh, stale]) fails UnknownStack {}
   expect forest.to_list(fresh) == ["a", "b"]
   expect add(edit forest, ["a", "b"]) == fresh and forest.entry_count() == 2
