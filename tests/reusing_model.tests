@@ -1,18 +1,18 @@
-// Compares reusing pushes with a model that searches a list of all the entries in the store, and
-// tallies by value with one that searches each sample.
-import stackforest { ReusingForest, Sample, Stack, ValueRow }
+// Compares reusing pushes with a model that searches a list of all the entries in the store.
+// by_value_model.tests grows its forests by these steps too.
+import stackforest { ReusingForest, Stack }
 
 // There are few values, so that many pushes find a match, and many stacks have a value twice.
-type Value = Int where 0 <= it <= 2
-type Values = List<Value> where it.size <= 5
+pub type Value = Int where 0 <= it <= 2
+pub type Values = List<Value> where it.size <= 5
 
 // Each new entry has a new serial number, so equal entries in two lists are one shared entry.
-data Entry { serial: Int, value: Value }
+pub data Entry { serial: Int, value: Value }
 
 // A handle, and what it should read.
-data Held { stack: Stack<Value>, entries: List<Entry> }
+pub data Held { stack: Stack<Value>, entries: List<Entry> }
 
-type World {
+pub data World {
   forest: ReusingForest<Value> = ReusingForest.new(),
   // The empty stack, and then the stack that each entry tops, in the order that they were pushed.
   store: List<Held> = [Held { stack: Stack.empty(), entries: [] }],
@@ -20,17 +20,17 @@ type World {
 }
 
 // A Pick chooses one of the stacks in the store.
-type Pick = distinct u8
+pub type Pick = distinct u8
 
-type Step =
+pub type Step =
   | push(Pick, Values)
   | push_reusing(Pick, Value)
   | push_all_reusing(Pick, Values)
   | sweep(List<Pick>)
 
-type Steps = List<Step> where it.size <= 40
+pub type Steps = List<Step> where it.size <= 40
 
-fn World.picked(self, pick: Pick) -> Held { @store[Int(pick) % @store.size] }
+pub fn World.picked(self, pick: Pick) -> Held { @store[Int(pick) % @store.size] }
 
 fn World.add_entry(edit self, base: Held, value: Value, stack: Stack<Value>) -> Held {
   expect not @store.any(held => held.stack == stack)
@@ -80,7 +80,7 @@ fn is_base_of(lower: Held, upper: Held) -> Bool {
   upper.entries.first_items(lower.entries.size) == lower.entries
 }
 
-fn World.run(edit self, step: Step) {
+pub fn World.run(edit self, step: Step) {
   match step {
     :push(pick, values) => @push(@picked(pick), values)
     :push_reusing(pick, value) => {
@@ -101,33 +101,4 @@ test "a reusing push finds what a search of the whole store would" (steps: Steps
   set_time_limit(120s)
   var world = World {}
   for step in steps { world.run(step) }
-}
-
-// Weights are small, so that many are zero and many rows tie.
-type Weight = Int where 0 <= it <= 2
-
-fn World.check_tally_by_value(self, picks: [(Pick, Weight)]) {
-  sampled = picks.map(((pick, weight)) => (@picked(pick).entries.map(entry => entry.value), weight))
-  samples = picks.map(((pick, weight)) => Sample { stack: @picked(pick).stack, weight })
-  shown = @forest.tally(samples).map(row => @forest.to_list(row.stack).last())
-  var expected = Set.of(sampled.flat_map(((values, _)) => values)).keys().map(value => ValueRow {
-    value,
-    own: sampled.sum(((values, weight)) => if values.last() == value { Int(weight) } else { 0 }),
-    total: sampled.sum(((values, weight)) => if values.has(value) { Int(weight) } else { 0 }),
-  })
-
-  expected.sort_by(row => (-row.own, -row.total, shown.find(row.value) else panic("it's sampled")))
-  expect @forest.tally_by_value(samples) == expected
-}
-
-test "a tally by value gives what a search of each sample would" (
-  steps: Steps,
-  picks: List<(Pick, Weight)>,
-) {
-  set_time_limit(120s)
-  var world = World {}
-  for step in steps {
-    world.run(step)
-    world.check_tally_by_value(picks)
-  }
 }
