@@ -270,7 +270,7 @@ test "a forest can grow as deep again after a sweep has given its memory back" {
 }
 
 // A real forest has no wide nodes until it has four billion entries.
-test "a forest that outgrows its narrow nodes gets the plain version's answers" (seed: Int) {
+test "a forest that outgrows its narrow nodes gets the untuned version's answers" (seed: Int) {
   set_time_limit(480s)
   forest = Forest<Int> { ..Forest<Int>.new(), tree: Tree.new(narrow_limit: each(1, 20)) }
   var twins = Twins.new(seed, forest)

@@ -1,16 +1,16 @@
-// Makes the same calls on the package and on its plain version, and compares every answer. The
+// Makes the same calls on the package and on its untuned version, and compares every answer. The
 // shapes here are larger than the model test's, since the shortcuts depend on a forest's shape.
 import random
 import stackforest { Forest, Stack }
-import ./plain { PlainForest, PlainStack }
+import ./untuned { UntunedForest, UntunedStack }
 
 // One stack's handle in each of the forests.
-data Both { tuned: Stack<Int>, plain: PlainStack }
+data Both { tuned: Stack<Int>, untuned: UntunedStack }
 
 // Every push has a higher value than the last, so a value identifies its entry.
 pub type Twins {
   tuned: Forest<Int>,
-  plain: PlainForest = PlainForest.new(),
+  untuned: UntunedForest = UntunedForest.new(),
   rng: random.Rng,
   last_value: Int = 0,
 }
@@ -19,11 +19,11 @@ pub fn Twins.new(seed: Int, take tuned: Forest<Int> = Forest.new()) -> Twins {
   Twins { tuned, rng: random.new(seed) }
 }
 
-fn empty() -> Both { Both { tuned: Stack.empty(), plain: PlainStack.empty() } }
+fn empty() -> Both { Both { tuned: Stack.empty(), untuned: UntunedStack.empty() } }
 
-fn Twins.same(self, tuned: Stack<Int>, plain: PlainStack) -> Both {
-  expect @tuned.top(tuned) == @plain.top(plain) and @tuned.size(tuned) == @plain.size(plain)
-  Both { tuned, plain }
+fn Twins.same(self, tuned: Stack<Int>, untuned: UntunedStack) -> Both {
+  expect @tuned.top(tuned) == @untuned.top(untuned) and @tuned.size(tuned) == @untuned.size(untuned)
+  Both { tuned, untuned }
 }
 
 fn Twins.pick(edit self, stacks: [Both]) -> Both { @rng.choice(stacks) else empty() }
@@ -34,57 +34,57 @@ fn Twins.push(edit self, base: Both, count: Int = 1) -> Both {
     @last_value += 1
     top = Both {
       tuned: @tuned.push(top.tuned, @last_value),
-      plain: @plain.push(top.plain, @last_value),
+      untuned: @untuned.push(top.untuned, @last_value),
     }
   }
 
-  @same(top.tuned, top.plain)
+  @same(top.tuned, top.untuned)
 }
 
 fn Twins.pop(self, stack: Both) -> Both {
-  @same(@tuned.pop(stack.tuned) else stack.tuned, @plain.pop(stack.plain) else stack.plain)
+  @same(@tuned.pop(stack.tuned) else stack.tuned, @untuned.pop(stack.untuned) else stack.untuned)
 }
 
 fn Twins.truncate(self, stack: Both, size: Size) -> Both {
-  expect @tuned.get(stack.tuned, size) == @plain.get(stack.plain, size)
-  @same(@tuned.truncate(stack.tuned, size), @plain.truncate(stack.plain, size))
+  expect @tuned.get(stack.tuned, size) == @untuned.get(stack.untuned, size)
+  @same(@tuned.truncate(stack.tuned, size), @untuned.truncate(stack.untuned, size))
 }
 
 fn Twins.cut_anywhere(edit self, stack: Both) -> Both {
-  size = @rng.below(@plain.size(stack.plain) + 2)
+  size = @rng.below(@untuned.size(stack.untuned) + 2)
   @truncate(stack, size)
 }
 
 // The two have to test the same entries in the same order, so that they agree on any test at all.
 fn Twins.search(self, stack: Both, passes: fn(Int) -> Bool) {
-  var by_tuned = List<Int>(), by_plain = List<Int>()
+  var by_tuned = List<Int>(), by_untuned = List<Int>()
   tuned = @tuned.last_passing(stack.tuned, value => {
     by_tuned.push(value)
     passes(value)
   })
 
-  plain = @plain.last_passing(stack.plain, value => {
-    by_plain.push(value)
+  untuned = @untuned.last_passing(stack.untuned, value => {
+    by_untuned.push(value)
     passes(value)
   })
 
-  expect by_tuned == by_plain and (tuned is none) == (plain is none)
-  _ = @same(tuned else Stack.empty(), plain else PlainStack.empty())
+  expect by_tuned == by_untuned and (tuned is none) == (untuned is none)
+  _ = @same(tuned else Stack.empty(), untuned else UntunedStack.empty())
 }
 
 fn Twins.shared_base(self, stacks: [Both]) -> Both {
   @same(
     @tuned.shared_base(stacks.map(stack => stack.tuned)),
-    @plain.shared_base(stacks.map(stack => stack.plain)),
+    @untuned.shared_base(stacks.map(stack => stack.untuned)),
   )
 }
 
 fn Twins.sweep(edit self, keep: [Both]) -> List<Both> {
   tuned = @tuned.sweep(keep.map(stack => stack.tuned))
-  plain = @plain.sweep(keep.map(stack => stack.plain))
-  expect @tuned.entry_count() == @plain.entry_count() and tuned.size == plain.size
-  expect keep.all(stack => @tuned.has(stack.tuned) == @plain.has(stack.plain))
-  List.filled_by(keep.size, at => @same(tuned[at], plain[at]))
+  untuned = @untuned.sweep(keep.map(stack => stack.untuned))
+  expect @tuned.entry_count() == @untuned.entry_count() and tuned.size == untuned.size
+  expect keep.all(stack => @tuned.has(stack.tuned) == @untuned.has(stack.untuned))
+  List.filled_by(keep.size, at => @same(tuned[at], untuned[at]))
 }
 
 // Makes each call that only reads, `count` times.
@@ -92,12 +92,12 @@ fn Twins.query(edit self, stacks: [Both], count: Int) {
   for _ in 0..count {
     stack = @pick(stacks)
     lower = @cut_anywhere(stack)
-    limit = @plain.top(lower.plain) else 0
+    limit = @untuned.top(lower.untuned) else 0
     @search(stack, value => value <= limit)
     @search(stack, value => (value + limit) % 3 == 0)
     _ = @shared_base([lower, @pick(stacks)])
     _ = @shared_base(List.filled_by(@rng.below(6), _ => @pick(stacks)))
-    expect @tuned.to_list(lower.tuned) == @plain.to_list(lower.plain)
+    expect @tuned.to_list(lower.tuned) == @untuned.to_list(lower.untuned)
   }
 }
 
@@ -121,7 +121,7 @@ pub fn Twins.run_tracer(edit self, event_count: Int, recursion_depth: Int) {
     for event in 0..event_count / 2 {
       if event == event_count / 4 {
         samples.push(@push(stack, recursion_depth))
-      } else if @plain.size(stack.plain) <= 5 or @rng.below(2) == 0 {
+      } else if @untuned.size(stack.untuned) <= 5 or @rng.below(2) == 0 {
         stack = @push(stack)
       } else {
         stack = @pop(stack)
@@ -155,19 +155,19 @@ pub fn Twins.run_mixture(edit self, step_count: Int, longest_run: Int) {
   }
 }
 
-test "a search gets the plain version's answers" {
+test "a search gets the untuned version's answers" {
   set_time_limit(480s)
   var twins = Twins.new(1)
   twins.run_search(live_count: each(1, 3, 30), rounds: 700)
 }
 
-test "a tracer gets the plain version's answers" {
+test "a tracer gets the untuned version's answers" {
   set_time_limit(480s)
   var twins = Twins.new(2)
   twins.run_tracer(event_count: 4000, recursion_depth: 1200)
 }
 
-test "any mixture of calls gets the plain version's answers" (seed: Int) {
+test "any mixture of calls gets the untuned version's answers" (seed: Int) {
   set_time_limit(480s)
   var twins = Twins.new(seed)
   twins.run_mixture(step_count: 60, longest_run: each(8, 300))
