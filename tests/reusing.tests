@@ -76,6 +76,21 @@ test "once the first entry on a skipped one is dropped, a reusing push takes the
   expect add(edit forest, ["m", "a"]) == kept[1] and forest.entry_count() == 3
 }
 
+test "a later twin of a kept entry is only reused once a sweep has dropped the first" {
+  var forest = ReusingForest<Text>.new()
+  stack = add(edit forest, ["a", "b", "c"])
+  kept = forest.sweep([stack])[0]
+  second_b = forest.push(forest.truncate(kept, 1), "b")
+  found = add(edit forest, ["a", "b"])
+  expect found == forest.truncate(kept, 2) and found != second_b
+
+  only_b = forest.sweep([second_b])[0]
+  expect add(edit forest, ["a", "b"]) == only_b and forest.entry_count() == 2
+
+  _ = add(edit forest, ["a", "b", "c"])
+  expect forest.entry_count() == 3
+}
+
 test "a copy reuses its own entries, and not the original's later ones" {
   var original = ReusingForest<Text>.new()
   _ = add(edit original, ["a"])
@@ -87,12 +102,41 @@ test "a copy reuses its own entries, and not the original's later ones" {
   expect original.entry_count() == 2 and copied.entry_count() == 3
 }
 
+test "sweeping a copy doesn't change what the original reuses" {
+  var original = ReusingForest<Text>.new()
+  (b, c) = (add(edit original, ["a", "b"]), add(edit original, ["a", "c"]))
+  var copied = copy original
+  _ = copied.sweep([c])
+  expect copied.entry_count() == 2
+  expect add(edit original, ["a", "b"]) == b and original.entry_count() == 3
+
+  again = add(edit copied, ["a", "b"])
+  expect copied.entry_count() == 3 and copied.to_list(again) == ["a", "b"]
+  expect copied.to_list(b) fails UnknownStack {}
+}
+
 test "a forest that's taken over keeps its handles, and its entries are reused" {
   var plain = Forest<Text>.new()
   main = plain.push(Stack.empty(), "main")
   kept = plain.sweep([main])[0]
   var forest = ReusingForest.new(plain)
   expect add(edit forest, ["main"]) == kept and not forest.has(main)
+}
+
+test "a forest that's taken over may have a twin of an entry that its sweep kept" {
+  var plain = Forest<Text>.new(), stack = Stack<Text>.empty()
+  for value in ["a", "b", "c"] { stack = plain.push(stack, value) }
+  kept = plain.sweep([stack])[0]
+  a = plain.truncate(kept, 1)
+  second_b = plain.push(a, "b")
+  d = plain.push(second_b, "d")
+
+  var forest = ReusingForest.new(plain)
+  expect add(edit forest, ["a", "b", "c"]) == kept
+  expect forest.push_reusing(second_b, "d") == d and forest.entry_count() == 5
+
+  other_d = add(edit forest, ["a", "b", "d"])
+  expect forest.entry_count() == 6 and forest.shared_base([other_d, d]) == a
 }
 
 test "a reusing forest has a forest's reads" {
@@ -136,6 +180,14 @@ test "every call refuses a handle from before a sweep, and changes nothing" {
   expect forest.sweep([fresh, stale]) fails UnknownStack {}
   expect forest.to_list(fresh) == ["a", "b"]
   expect add(edit forest, ["a", "b"]) == fresh and forest.entry_count() == 2
+}
+
+test "a search of the empty stack or of an old handle never runs its test" {
+  var forest = ReusingForest<Text>.new()
+  stale = add(edit forest, ["a"])
+  _ = forest.sweep([stale])
+  expect forest.last_passing(Stack.empty(), _ => panic("the test ran")) is none
+  expect forest.last_passing(stale, _ => panic("the test ran")) fails UnknownStack {}
 }
 
 // The proofs that the two kinds of forest agree leave out a test that keeps state, and a call that

@@ -1,5 +1,5 @@
 import stackforest { Forest, InvalidWeights, ReusingForest, Row, Sample, Stack, UnknownStack }
-import ./helpers { add, at, describe_rows }
+import ./helpers { add, at, describe_rows, describe_value_rows }
 
 test "rows are depth first, with branches in the order of their pushes, also after a sweep" {
   var forest = ReusingForest<Text>.new()
@@ -47,6 +47,16 @@ test "separate entries get separate rows, even if their values are equal" {
   expect forest.tally([]) == [Row { stack: Stack.empty(), own: 0, total: 0 }]
 }
 
+test "samples of one entry share a row in both tallies, whichever calls returned their handles" {
+  var forest = ReusingForest<Text>.new()
+  (first, second) = (add(edit forest, ["a", "b", "c"]), add(edit forest, ["a", "b", "z"]))
+  popped = forest.pop(first) else panic("it has entries")
+  found = forest.last_passing(second, value => value <= "b") else panic("b passes")
+  samples = [at(popped, 1), at(found, 2), at(forest.shared_base([first, second]), 4)]
+  expect describe_rows(forest, forest.tally(samples)) == "empty (0, 7), a (0, 7), b (7, 7)"
+  expect describe_value_rows(forest.tally_by_value(samples)) == "b (7, 7), a (0, 7)"
+}
+
 test "no weight may be negative, and their sum has to fit" {
   var forest = ReusingForest<Text>.new()
   a = add(edit forest, ["a"])
@@ -72,6 +82,17 @@ test "a handle from before a sweep is refused, whatever the weights are" {
     at(stale, 1),
   ]) fails UnknownStack {}
   expect forest.entry_count() == 1
+}
+
+test "a refused handle and a bad weight each say what's wrong" {
+  var forest = ReusingForest<Text>.new()
+  stale = add(edit forest, ["a"])
+  fresh = forest.sweep([stale])[0]
+  refused = describe_rows(forest, forest.tally([at(stale, 1)])) catch e { "{e}" }
+  expect refused == "the stack is from before a sweep, or from another forest"
+
+  negative = describe_rows(forest, forest.tally([at(fresh, -1)])) catch e { "{e}" }
+  expect negative == "a weight is negative, or the weights add up to more than 2^63 - 1"
 }
 
 unique type Reading { level: F64 }
