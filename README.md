@@ -5,6 +5,7 @@ Pushing onto any stack returns a new handle of eight bytes, and leaves the old o
 
 To add it to your project, run `stet add PATH/TO/THIS/FOLDER local/stackforest`.
 
+<!-- test/strict.sh reads this block: routes program -->
 ```stet
 import local/stackforest { Forest, Stack }
 
@@ -15,13 +16,20 @@ fn main() {
   var mill = forest.push(bridge, "mill")
   tower = forest.push(bridge, "tower")
 
-  Console.print(forest.get(mill, 1) else "nowhere")  // bridge
-  Console.print(forest.to_list(forest.shared_base([mill, tower])).join(" "))  // home bridge
+  Console.print(forest.get(mill, 1) else "nowhere")
+  Console.print(forest.to_list(forest.shared_base([mill, tower])).join(" "))
 
   // A sweep ends every older handle, so keep the replacements that it returns.
   mill = forest.sweep([mill])[0]
-  Console.print("{forest.entry_count()} {forest.has(mill)} {forest.has(tower)}")  // 3 true false
+  Console.print("{forest.entry_count()} {forest.has(mill)} {forest.has(tower)}")
 }
+```
+
+<!-- test/strict.sh reads this block: routes output -->
+```
+bridge
+home bridge
+3 true false
 ```
 
 demo/main.stet is a longer example, which traces calls.
@@ -30,6 +38,7 @@ demo/main.stet is a longer example, which traces calls.
 A `ReusingForest` stores equal stacks once, `tally` adds up the flame graph, and `tally_by_value`
 shows which functions cost the most. This is demo/profiler.stet, where a capture counts for 10 ms.
 
+<!-- test/strict.sh reads this block: profiler program -->
 ```stet
 import local/stackforest { ReusingForest, Sample, Stack }
 
@@ -59,6 +68,7 @@ fn main() {
 }
 ```
 
+<!-- test/strict.sh reads this block: profiler output -->
 ```
 all: 50 ms, 0 its own
   main: 50 ms, 0 its own

@@ -21,14 +21,21 @@ release() {
   printf '%s\n' "$1" | diff - out/printed
 }
 
-# Prints one of README.md's fenced blocks, counting from 1.
+# Prints the fenced block that comes after a comment with this name in README.md, or else fails.
 readme_block() {
-  awk -v wanted="$1" '/^```/ { fences++; next } fences == 2 * wanted - 1' "$package/README.md"
+  awk -v marker="<!-- test/strict.sh reads this block: $1 -->" '
+    $0 == marker { is_next = 1 }
+    is_next && /^```/ { if (is_inside) exit; is_inside = 1; next }
+    is_inside
+    END { if (!is_inside) { print "README.md has no block after " marker > "/dev/stderr"; exit 1 } }
+  ' "$package/README.md"
 }
 
-# The first example shows what it prints in comments.
-readme_block 1 | release "$(readme_block 1 | sed -n 's|.*Console\.print.*// ||p')"
-readme_block 2 | release "$(readme_block 3)"
+for example in routes profiler; do
+  program=$(readme_block "$example program")
+  output=$(readme_block "$example output")
+  printf '%s\n' "$program" | release "$output"
+done
 
 # Prints a function that makes each of the calls that both kinds of forest have.
 common_calls() {
