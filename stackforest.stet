@@ -11,7 +11,7 @@ import ./links { Node, links_read, root }
 import ./paths
 import ./skew { binary_digits }
 import ./survivors { Survivors, count_is_of_survivors, numbers_keep_order }
-import ./tally { NodeSample, comes_before }
+import ./tally_walk { NodeSample, comes_before }
 import ./tree { Tree, keeps_parents }
 
 // A handle of eight bytes. Two handles are equal if they have the very same entries, and not just

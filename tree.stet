@@ -20,7 +20,7 @@ import ./route { Route }
 import ./skew
 import ./spine { Spine }
 import ./survivors { Survivors, count_is_of_survivors, numbers_keep_order }
-import ./tally { NodeRow, NodeSample, are_rows, can_tally, rows_for }
+import ./tally_walk { NodeRow, NodeSample, are_rows, can_tally, rows_for }
 
 // A node's number is its place in the store, so it's always greater than its parent's.
 pub type Tree {

@@ -157,7 +157,7 @@ proof fn totals_are_of_stacks<T: Owned>(
 
   claim every node: Node {
     if node < forest.tree.size() {
-      tally.total_of(forest.tree.nodes(), at_nodes, node)
+      tally_walk.total_of(forest.tree.nodes(), at_nodes, node)
         == samples.sum(sample => if forest.starts_with(sample.stack, forest.stack_at(node)) {
           sample.weight
         } else {

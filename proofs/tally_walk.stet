@@ -1,6 +1,6 @@
 // Lemmas on how a tally's passes find its rows, their totals and their order.
 
-part of tally
+part of tally_walk
 
 proof fn parent_gets_row(tree: [Links], samples: [NodeSample], node: Int) {
   require are_linked(tree), gets_row(tree, samples, node)

@@ -1,7 +1,7 @@
 // Adds up weights along the ways from some nodes to the root. It keeps what it learns in a Map, so
 // that its time doesn't depend on the nodes that it never meets.
 
-part proofs/tally
+part proofs/tally_walk
 
 import ./links { LinkStore, Links, Node, links_read, root }
 import ./paths { are_linked, is_on_way, path_in }
