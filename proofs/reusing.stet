@@ -37,46 +37,6 @@ proof fn growth_keeps_index<T: Owned + Key + Copy>(
   claim is_index(after, chain_top, first_nodes, count)
 }
 
-proof fn sweep_keeps_firsts<T: Owned>(
-  before: Forest<T>,
-  keep: [Stack<T>],
-  after: Forest<T>,
-  replacements: [Stack<T>],
-  survivors: Survivors,
-) {
-  require is_swept(before, keep, after, replacements, survivors)
-  require keeps_parents(before.tree.nodes(), after.tree.nodes(), survivors)
-  claim every at, stack in keep {
-    every depth, entry in before.entries(stack) {
-      if before.is_first(entry) { after.is_first(after.entries(replacements[at])[depth]) }
-    }
-  } by {
-    if before.is_first(entry) { survivor_stays_first(before, after, survivors, entry) }
-  }
-}
-
-proof fn survivor_stays_first<T: Owned>(
-  before: Forest<T>,
-  after: Forest<T>,
-  survivors: Survivors,
-  entry: Int,
-) {
-  require are_moved(before.values, after.values, survivors)
-  require keeps_parents(before.tree.nodes(), after.tree.nodes(), survivors)
-  require survivors.has(entry), before.is_first(entry)
-  claim after.is_first(survivors.kept_below(entry))
-
-  numbers_keep_order(survivors)
-  number = survivors.kept_below(entry)
-  prove every earlier in 1..number {
-    not (after.below(earlier) == after.below(number)
-      and identical(after.values[earlier - 1], after.values[number - 1]))
-  } by {
-    source = survivors.old_number(earlier)
-    prove 0 < source < entry and survivors.has(source) and survivors.kept_below(source) == earlier
-  }
-}
-
 pub proof fn growth_keeps_first<T: Owned>(
   before: Forest<T>,
   after: Forest<T>,
