@@ -185,30 +185,6 @@ pub spec fn Forest.is_reused(
     and every entry in before.entry_count() + 1..@entry_count() + 1 { @entries(top).has(entry) }
 }
 
-// Whether the forest has only gained entries, so that every handle reads what it did.
-pub spec fn Forest.has_grown_from(self, before: Forest<T>) -> Bool {
-  @swept_count() == before.swept_count()
-    and @entry_count() >= before.entry_count()
-    and (every entry in 1..before.entry_count() + 1 {
-      @below(entry) == before.below(entry)
-        and identical(@values[entry - 1], before.values[entry - 1])
-    })
-    and every stack: Stack<T> {
-      if before.has(stack) {
-        @has(stack)
-          and @entries(stack) == before.entries(stack)
-          and identical(@contents(stack), before.contents(stack))
-      }
-    }
-}
-
-// Whether no entry that was pushed before this one has the same value on the same stack.
-pub spec fn Forest.is_first(self, entry: Int) -> Bool {
-  0 < entry <= @values.size and every earlier in 1..entry {
-    not (@below(earlier) == @below(entry) and identical(@values[earlier - 1], @values[entry - 1]))
-  }
-}
-
 // Whether `top` is `base` with this value on it, by the first entry that was pushed there with it.
 pub spec fn Forest.is_first_on(self, base: Stack<T>, value: T, top: Stack<T>) -> Bool {
   @has(base)
@@ -217,9 +193,6 @@ pub spec fn Forest.is_first_on(self, base: Stack<T>, value: T, top: Stack<T>) ->
     and identical(@contents(top), @contents(base) + [value])
     and @is_first(@entries(top)[@entries(base).size])
 }
-
-// The entry directly below another, or 0 for a bottom entry.
-pub spec fn Forest.below(self, entry: Int) -> Int { @tree.nodes().get(entry)?.parent else root }
 
 // The most links that later pushes can read in all, beyond five each.
 pub spec fn ReusingForest.saved_reads(self) -> Int { @forest.saved_reads() + @unindexed_count() }

@@ -2,10 +2,13 @@
 //
 // A Forest holds the entries, and a Stack is a small handle to one stack in it. Pushing onto a
 // stack returns a new handle, and leaves the old one usable.
+//
+// This file has those two types and the basic calls. Each larger call has a part of its own, and
+// terms.stet defines the words that the claims use.
 
 pub module
 
-part by_value, reusing, sweep, tally, to_list
+part by_value, reusing, sweep, tally, terms, to_list
 part proofs/by_value, proofs/reusing, proofs/sweep, proofs/tally, proofs/to_list
 
 import ./links { Node, links_read, root }
@@ -261,56 +264,3 @@ fn Forest.node_of(self, stack: Stack<T>) -> Node fails UnknownStack {
 fn Forest.stack_at(self, node: Node) -> Stack<T> {
   if node == root { Stack.empty() } else { Stack { id: @retired_ids + node } }
 }
-
-// The claims above are written in terms of these definitions, which callers' proofs can use too.
-
-// A number for each of a stack's entries, from the bottom up. Stacks that share an entry have the
-// same number for it, and an entry that was pushed later has a higher one.
-pub spec fn Forest.entries(self, stack: Stack<T>) -> [Int] { @tree.path(@node_in(stack)) }
-
-spec fn Forest.node_in(self, stack: Stack<T>) -> Int {
-  if stack.is_empty() { root } else { stack.id - @retired_ids }
-}
-
-// A stack's values, from the bottom up.
-pub spec fn Forest.contents(self, stack: Stack<T>) -> [T] { @values_along(@entries(stack)) }
-
-spec fn Forest.values_along(self, path: [Int]) -> [T] {
-  require every node in path { 0 < node <= @values.size }
-
-  path.map(node => @values[node - 1])
-}
-
-// Whether `lower` is a handle to the lowest `size` entries of `stack`, and to no others.
-pub spec fn Forest.is_cut_to(self, stack: Stack<T>, size: Int, lower: Stack<T>) -> Bool {
-  @has(lower)
-    and 0 <= size <= @entries(stack).size
-    and @entries(lower) == @entries(stack)[..size]
-    and identical(@contents(lower), @contents(stack)[..size])
-}
-
-// Whether two stacks both have an entry at this depth, and it's the same one.
-pub spec fn Forest.is_shared(self, first: Stack<T>, second: Stack<T>, depth: Int) -> Bool {
-  @entries(first).get(depth) is some(entry) and @entries(second).get(depth) == entry
-}
-
-// Whether a stack is `base`, or is built on it.
-pub spec fn Forest.starts_with(self, stack: Stack<T>, base: Stack<T>) -> Bool {
-  @entries(base).is_prefix_of(@entries(stack))
-}
-
-// The most links that later pushes can read in all, beyond four each.
-pub spec fn Forest.saved_reads(self) -> Int {
-  claim 0 <= result <= 2 * @entry_count()
-
-  @tree.saved_reads()
-}
-
-// The entries that the store had at each of its sweeps, added up. Each of them used up an id.
-pub spec fn Forest.swept_count(self) -> Int { @retired_ids }
-
-// The number of binary digits in a stack's size, which is 20 for a million.
-pub spec fn Forest.digits(self, stack: Stack<T>) -> Int { binary_digits(@contents(stack).size) }
-
-// Whether a handle is from before a sweep.
-pub spec fn Forest.has_retired(self, stack: Stack<T>) -> Bool { 0 < stack.id <= @retired_ids }
