@@ -16,11 +16,8 @@ type Merged { own: Int = 0, total: Int = 0, right: Int = 0 }
 // plus time that grows with the size of each entry's value.
 pub fn Forest.tally_by_value<T: Owned + Key + Copy>(self, samples: [Sample<T>]) -> List<ValueRow<T>>
     fails UnknownStack | InvalidWeights {
-  spec has_all = every sample in samples { @has(sample.stack) }
-  spec weights_fit = (every sample in samples { sample.weight >= 0 })
-    and samples.sum(sample => sample.weight) <= Int.max_value()
-  claim (fails UnknownStack) == not has_all
-  claim (fails InvalidWeights) == (has_all and not weights_fit)
+  claim (fails UnknownStack) == not @has_all(samples)
+  claim (fails InvalidWeights) == (@has_all(samples) and not weights_fit(samples))
 
   // Each value in the samples gets exactly one row, and no other value gets any.
   claim if succeeds {

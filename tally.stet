@@ -24,48 +24,11 @@ InvalidWeights is Shown {
 // pushed. It takes time in proportion to the samples and rows, plus one sort of the rows.
 pub fn Forest.tally(self, samples: [Sample<T>]) -> List<Row<T>>
     fails UnknownStack | InvalidWeights {
-  spec has_all = every sample in samples { @has(sample.stack) }
-  spec weights_fit = (every sample in samples { sample.weight >= 0 })
-    and samples.sum(sample => sample.weight) <= Int.max_value()
-  claim (fails UnknownStack) == not has_all
-  claim (fails InvalidWeights) == (has_all and not weights_fit)
-
-  // The rows are for the empty stack and the lower parts of the samples, and for no other stack.
-  claim if succeeds { result.size > 0 and result[0].stack.is_empty() }
-  claim if succeeds {
-    every row in result {
-      @has(row.stack) and (row.stack.is_empty() or @is_sampled(samples, row.stack))
-    }
-  }
-
-  claim if succeeds {
-    every stack: Stack<T> {
-      if @has(stack) and @is_sampled(samples, stack) {
-        any row in result { row.stack == stack }
-      }
-    }
-  }
-
-  // A sample counts once in the total of every row that it's built on or equals, and in no other.
-  claim if succeeds {
-    every row in result {
-      row.own == samples.sum(sample => if sample.stack == row.stack { sample.weight } else { 0 })
-        and row.total == samples.sum(sample => if @starts_with(sample.stack, row.stack) {
-          sample.weight
-        } else {
-          0
-        })
-    }
-  }
-
-  claim if succeeds {
-    every later in 0..result.size {
-      every earlier in 0..later {
-        comes_before(@entries(result[earlier].stack), @entries(result[later].stack))
-      }
-    }
-  }
-
+  claim (fails UnknownStack) == not @has_all(samples)
+  claim (fails InvalidWeights) == (@has_all(samples) and not weights_fit(samples))
+  claim if succeeds { @rows_cover_samples(samples, result) }
+  claim if succeeds { @rows_add_up(samples, result) }
+  claim if succeeds { @rows_are_depth_first(result) }
   claim if succeeds { links_read() <= 2 * result.size } else { links_read() == 0 }
 
   // The handles are checked first, since a refused one wins over bad weights.
@@ -87,6 +50,52 @@ pub fn Forest.tally(self, samples: [Sample<T>]) -> List<Row<T>>
 }
 
 // The claims above are written in terms of these definitions, which callers' proofs can use too.
+
+pub spec fn Forest.has_all(self, samples: [Sample<T>]) -> Bool {
+  every sample in samples { @has(sample.stack) }
+}
+
+pub spec fn weights_fit<T: Owned>(samples: [Sample<T>]) -> Bool {
+  (every sample in samples { sample.weight >= 0 })
+    and samples.sum(sample => sample.weight) <= Int.max_value()
+}
+
+// Whether the rows are for the empty stack and the lower parts of the samples, and for no other.
+pub spec fn Forest.rows_cover_samples(self, samples: [Sample<T>], rows: [Row<T>]) -> Bool {
+  rows.size > 0
+    and rows[0].stack.is_empty()
+    and (every row in rows {
+      @has(row.stack) and (row.stack.is_empty() or @is_sampled(samples, row.stack))
+    })
+    and every stack: Stack<T> {
+      if @has(stack) and @is_sampled(samples, stack) {
+        any row in rows { row.stack == stack }
+      }
+    }
+}
+
+// Whether a sample counts once in the total of every row that it's built on or equals, and in no
+// other, and in the own weight of just the row that it equals.
+pub spec fn Forest.rows_add_up(self, samples: [Sample<T>], rows: [Row<T>]) -> Bool {
+  every row in rows {
+    row.own == samples.sum(sample => if sample.stack == row.stack { sample.weight } else { 0 })
+      and row.total == samples.sum(sample => if @starts_with(sample.stack, row.stack) {
+        sample.weight
+      } else {
+        0
+      })
+  }
+}
+
+// Whether each row is followed at once by those that are built on it, with branches in the order
+// that they were pushed.
+pub spec fn Forest.rows_are_depth_first(self, rows: [Row<T>]) -> Bool {
+  every later in 0..rows.size {
+    every earlier in 0..later {
+      comes_before(@entries(rows[earlier].stack), @entries(rows[later].stack))
+    }
+  }
+}
 
 pub spec fn Forest.is_sampled(self, samples: [Sample<T>], base: Stack<T>) -> Bool {
   any sample in samples { @starts_with(sample.stack, base) }

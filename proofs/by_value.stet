@@ -2,35 +2,15 @@
 
 part of stackforest
 
-// What a tally claims of its rows.
+// What `Forest.tally` claims of its samples and rows when it succeeds.
 spec fn Forest.is_tally(self, samples: [Sample<T>], rows: [Row<T>]) -> Bool {
   opaque
 
-  (every sample in samples { @has(sample.stack) and sample.weight >= 0 })
-    and samples.sum(sample => sample.weight) <= Int.max_value()
-    and rows.size > 0
-    and rows[0].stack.is_empty()
-    and (every row in rows {
-      @has(row.stack) and (row.stack.is_empty() or @is_sampled(samples, row.stack))
-    })
-    and (every stack: Stack<T> {
-      if @has(stack) and @is_sampled(samples, stack) {
-        any row in rows { row.stack == stack }
-      }
-    })
-    and (every row in rows {
-      row.own == samples.sum(sample => if sample.stack == row.stack { sample.weight } else { 0 })
-        and row.total == samples.sum(sample => if @starts_with(sample.stack, row.stack) {
-          sample.weight
-        } else {
-          0
-        })
-    })
-    and every later in 0..rows.size {
-      every earlier in 0..later {
-        comes_before(@entries(rows[earlier].stack), @entries(rows[later].stack))
-      }
-    }
+  @has_all(samples)
+    and weights_fit(samples)
+    and @rows_cover_samples(samples, rows)
+    and @rows_add_up(samples, rows)
+    and @rows_are_depth_first(rows)
 }
 
 spec fn is_passed<T: Owned>(rows: [Row<T>], at: Int, stack: Stack<T>) -> Bool {
