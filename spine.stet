@@ -9,18 +9,18 @@ import ./paths { are_linked, is_trunk, path_in }
 // Until a sweep, both lists are empty.
 pub type Spine {
   // The path's node at each height.
-  nodes: List<u32>,
+  path: List<u32>,
   // For each node, the greatest height at which the way to it is on the path.
   forks: List<u32>,
 }
 
-pub fn Spine.new() -> Spine { Spine { nodes: [], forks: [] } }
+pub fn Spine.new() -> Spine { Spine { path: [], forks: [] } }
 
 // Returns the node at a height on the way from `start` to the root, if that's on the spine.
 pub inline fn Spine.ancestor(self, start: Node, height: Size) -> Node? {
-  proved require start >= @forks.size or height > @forks[start] or height < @nodes.size
+  proved require start >= @forks.size or height > @forks[start] or height < @path.size
 
-  if height <= (try @forks.get(start)) { Int(@nodes[height]) } else { none }
+  if height <= (try @forks.get(start)) { Int(@path[height]) } else { none }
 }
 
 // A new node is never on the spine, so it has left it where its parent did.
@@ -44,12 +44,12 @@ pub fn Spine.rebuild(edit self, links: LinkStore, floor: Node, trunk: Node, tips
     return
   }
 
-  @nodes.truncate(floor + 1)
-  @forks.truncate(@nodes.size)
-  for node in @nodes.size..trunk + 1 {
-    invariant @nodes.size == node and @forks.size == node and @starts_with_trunk(node - 1)
+  @path.truncate(floor + 1)
+  @forks.truncate(@path.size)
+  for node in @path.size..trunk + 1 {
+    invariant @path.size == node and @forks.size == node and @starts_with_trunk(node - 1)
 
-    @nodes.push(u32(node))
+    @path.push(u32(node))
     @forks.push(u32(node))
   }
 
@@ -60,18 +60,18 @@ pub fn Spine.rebuild(edit self, links: LinkStore, floor: Node, trunk: Node, tips
   var top = trunk, top_count = Int(replace(edit @forks[trunk], u32(trunk)))
   proof trunk_starts_spine(self, links.nodes(), trunk)
   for node in trunk + 1..links.size() {
-    invariant @forks.size == links.size() and @nodes.size > trunk and @nodes.last() == u32(top)
+    invariant @forks.size == links.size() and @path.size > trunk and @path.last() == u32(top)
     invariant links_read() <= (links.size() - 1 - trunk) + (node - 1 - trunk)
-    invariant @nodes.size <= node
-    invariant top < node and links.nodes()[top].height == @nodes.size - 1
+    invariant @path.size <= node
+    invariant top < node and links.nodes()[top].height == @path.size - 1
     invariant @is_a_path(links.nodes(), node) and @has_forks(links.nodes(), node)
 
     proof paths.links_of(links.nodes(), node)
     (parent, count) = (links.parent(node), Int(@forks[node]))
     if parent == top and 2 * count >= top_count {
       (top, top_count) = (node, count)
-      @forks[node] = u32(@nodes.size)
-      @nodes.push(u32(node))
+      @forks[node] = u32(@path.size)
+      @path.push(u32(node))
     } else {
       @forks[node] = @forks[parent]
     }
@@ -112,44 +112,44 @@ inline fn count_tips(links: LinkStore, trunk: Node, tips: [Node], edit counts: [
 pub fn Spine.shrink_to_fit(edit self) {
   claim identical(self, old self)
 
-  @nodes.shrink_to_fit()
+  @path.shrink_to_fit()
   @forks.shrink_to_fit()
 }
 
 // Whether the spine is empty, or else takes in the trunk and is right about every node's path.
-pub spec fn Spine.fits(self, tree: [Links], trunk: Int) -> Bool {
+pub spec fn Spine.fits(self, nodes: [Links], trunk: Int) -> Bool {
   @is_empty()
-    or (@forks.size == tree.size
-      and @nodes.size > trunk
-      and @is_a_path(tree, tree.size)
-      and @has_forks(tree, tree.size))
+    or (@forks.size == nodes.size
+      and @path.size > trunk
+      and @is_a_path(nodes, nodes.size)
+      and @has_forks(nodes, nodes.size))
 }
 
-pub spec fn Spine.is_empty(self) -> Bool { @nodes.is_empty() and @forks.is_empty() }
+pub spec fn Spine.is_empty(self) -> Bool { @path.is_empty() and @forks.is_empty() }
 
 pub spec fn Spine.starts_with_trunk(self, top: Int) -> Bool {
-  top < @nodes.size
+  top < @path.size
     and top < @forks.size
-    and every node in 0..top + 1 { @nodes[node] == node and @forks[node] == node }
+    and every node in 0..top + 1 { @path[node] == node and @forks[node] == node }
 }
 
 // Whether it's a path up from the root, through nodes that are before `end`.
-spec fn Spine.is_a_path(self, tree: [Links], end: Int) -> Bool {
-  end <= tree.size and every height, node in @nodes {
+spec fn Spine.is_a_path(self, nodes: [Links], end: Int) -> Bool {
+  end <= nodes.size and every height, node in @path {
     node < end
       and if height == 0 {
         node == root
       } else {
-        node != root and tree[node].parent == @nodes[height - 1]
+        node != root and nodes[node].parent == @path[height - 1]
       }
   }
 }
 
 // Whether the nodes before `end` know where they leave it.
-spec fn Spine.has_forks(self, tree: [Links], end: Int) -> Bool {
-  end <= tree.size and end <= @forks.size and every node in 0..end {
-    (height, parent) = (tree[node].height, tree[node].parent)
-    is_on_path = height < @nodes.size and @nodes[height] == node
+spec fn Spine.has_forks(self, nodes: [Links], end: Int) -> Bool {
+  end <= nodes.size and end <= @forks.size and every node in 0..end {
+    (height, parent) = (nodes[node].height, nodes[node].parent)
+    is_on_path = height < @path.size and @path[height] == node
     parent < end and @forks[node] == if is_on_path { height } else { @forks[parent] }
   }
 }

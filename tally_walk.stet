@@ -16,21 +16,21 @@ type Mark { own: Int = 0, total: Int = 0, first_child: Node = root, next_sibling
 // Returns a row for the root and for each node on the way there from a sample, in depth-first
 // order.
 pub fn rows_for(links: LinkStore, samples: [NodeSample]) -> List<NodeRow> {
-  spec tree = links.nodes()
-  proved require can_tally(tree, samples)
-  claim are_rows(tree, samples, result)
+  spec nodes = links.nodes()
+  proved require can_tally(nodes, samples)
+  claim are_rows(nodes, samples, result)
   claim links_read() <= 2 * result.size
 
   var marks = mark_ways(links, samples)
   pass_down(links, edit marks, proof_only(samples))
-  list_depth_first(marks, proof_only(tree), proof_only(samples))
+  list_depth_first(marks, proof_only(nodes), proof_only(samples))
 }
 
 // Marks the nodes that get a row, and starts each one's total at its own weight.
 fn mark_ways(links: LinkStore, samples: [NodeSample]) -> Map<Node, Mark> {
-  spec tree = links.nodes()
-  proved require can_tally(tree, samples)
-  claim are_marked_down_to(tree, samples, result, tree.size)
+  spec nodes = links.nodes()
+  proved require can_tally(nodes, samples)
+  claim are_marked_down_to(nodes, samples, result, nodes.size)
   claim links_read() <= result.size
 
   var marks = Map<Node, Mark>()
@@ -39,7 +39,7 @@ fn mark_ways(links: LinkStore, samples: [NodeSample]) -> Map<Node, Mark> {
     invariant marks.has(root) and links_read() <= marks.size
     invariant every done in samples[..at] { marks.has(done.node) }
     invariant every marked, _ in marks {
-      gets_row(tree, samples, marked) and marks.has(tree[marked].parent)
+      gets_row(nodes, samples, marked) and marks.has(nodes[marked].parent)
     }
 
     invariant have_own_weights(samples[..at], marks)
@@ -50,134 +50,134 @@ fn mark_ways(links: LinkStore, samples: [NodeSample]) -> Map<Node, Mark> {
     while node != root and not marks.has(node) {
       invariant marks.has(root) and links_read() <= marks.size
       invariant every done in samples[..at] { marks.has(done.node) }
-      invariant gets_row(tree, samples, node) and (node == sample.node or marks.has(sample.node))
+      invariant gets_row(nodes, samples, node) and (node == sample.node or marks.has(sample.node))
       invariant every marked, _ in marks {
-        gets_row(tree, samples, marked)
-          and (tree[marked].parent == node or marks.has(tree[marked].parent))
+        gets_row(nodes, samples, marked)
+          and (nodes[marked].parent == node or marks.has(nodes[marked].parent))
       }
 
       invariant have_own_weights(samples[..at], marks)
       decreases node
 
-      proof parent_gets_row(tree, samples, node)
+      proof parent_gets_row(nodes, samples, node)
       prove own_of(samples[..at], node) == 0
       marks[node] = Mark {}
       node = links.parent(node)
     }
 
-    proof own_fits(tree, samples, at + 1, sample.node)
+    proof own_fits(nodes, samples, at + 1, sample.node)
     proof one_more_sample(samples, at)
     edit mark = marks[sample.node]
     mark.own += sample.weight
     mark.total = mark.own
   }
 
-  proof ways_are_marked(tree, samples, marks)
+  proof ways_are_marked(nodes, samples, marks)
   marks
 }
 
 // Adds each node's total to its parent's, and puts it in front of its later siblings. It goes from
 // the newest node to the oldest, so a node's children are done before it is.
 fn pass_down(links: LinkStore, edit marks: Map<Node, Mark>, samples: ProofOnly<List<NodeSample>>) {
-  spec tree = links.nodes()
-  proved require can_tally(tree, samples), are_marked_down_to(tree, samples, marks, tree.size)
-  claim are_marked_down_to(tree, samples, marks, 1)
+  spec nodes = links.nodes()
+  proved require can_tally(nodes, samples), are_marked_down_to(nodes, samples, marks, nodes.size)
+  claim are_marked_down_to(nodes, samples, marks, 1)
   claim marks.size == old marks.size and links_read() <= marks.size
 
-  nodes = marks.keys().sorted()
-  prove are_all_in_order(tree, samples, nodes)
-  prove nodes.size > 0 and nodes[0] == root
-  proof skip_unmarked(tree, samples, marks, nodes[nodes.size - 1] + 1, tree.size)
-  for at in reverse 1..nodes.size {
-    invariant are_marked_down_to(tree, samples, marks, nodes[at - 1] + 1)
+  marked = marks.keys().sorted()
+  prove are_all_in_order(nodes, samples, marked)
+  prove marked.size > 0 and marked[0] == root
+  proof skip_unmarked(nodes, samples, marks, marked[marked.size - 1] + 1, nodes.size)
+  for at in reverse 1..marked.size {
+    invariant are_marked_down_to(nodes, samples, marks, marked[at - 1] + 1)
 
-    node = nodes[at]
-    proof parent_gets_row(tree, samples, node)
-    proof pass_one_down(tree, samples, node)
+    node = marked[at]
+    proof parent_gets_row(nodes, samples, node)
+    proof pass_one_down(nodes, samples, node)
     total = marks[node].total
     edit parent = marks[links.parent(node)]
     parent.total += total
     next_sibling = replace(edit parent.first_child, node)
     marks[node].next_sibling = next_sibling
-    prove are_marked_down_to(tree, samples, marks, node)
-    proof skip_unmarked(tree, samples, marks, nodes[at - 1] + 1, node)
+    prove are_marked_down_to(nodes, samples, marks, node)
+    proof skip_unmarked(nodes, samples, marks, marked[at - 1] + 1, node)
   }
 }
 
 // A stack can be millions deep, so this can't recurse.
 fn list_depth_first(
   marks: Map<Node, Mark>,
-  tree: ProofOnly<List<Links>>,
+  nodes: ProofOnly<List<Links>>,
   samples: ProofOnly<List<NodeSample>>,
 ) -> List<NodeRow> {
-  proved require can_tally(tree, samples), are_marked_down_to(tree, samples, marks, 1)
-  claim are_rows(tree, samples, result) and marks.size <= result.size
+  proved require can_tally(nodes, samples), are_marked_down_to(nodes, samples, marks, 1)
+  claim are_rows(nodes, samples, result) and marks.size <= result.size
 
-  spec all = listing_from(tree, samples, root)
+  spec all = listing_from(nodes, samples, root)
   var rows = List<NodeRow>(), pending: List<Node> = [root]
   rows.reserve_exact(marks.size)
 
   // Counting the rows shows a user's release that the loop ends, and never cuts the listing short.
-  proof listing_fits_marks(tree, samples, marks)
+  proof listing_fits_marks(nodes, samples, marks)
   while rows.size < marks.size and pending.pop() is some(node) {
     invariant every waiting in pending { marks.has(waiting) }
-    invariant rows.map(row => Int(row.node)) + listing_left(tree, samples, pending) == all
-    invariant every row in rows { has_right_weights(tree, samples, row) }
+    invariant rows.map(row => Int(row.node)) + listing_left(nodes, samples, pending) == all
+    invariant every row in rows { has_right_weights(nodes, samples, row) }
     decreases marks.size - rows.size
 
-    proof all_is_gathered(tree, samples, node)
+    proof all_is_gathered(nodes, samples, node)
     mark = marks[node]
     rows.push(NodeRow { node, own: mark.own, total: mark.total })
     if mark.next_sibling != root { pending.push(mark.next_sibling) }
     if mark.first_child != root { pending.push(mark.first_child) }
   }
 
-  proof listing_is_right(tree, samples, rows)
+  proof listing_is_right(nodes, samples, rows)
   proof rows_cover_marks(marks, rows)
   rows
 }
 
 // Other modules' claims are written in terms of these definitions.
 
-pub spec fn can_tally(tree: [Links], samples: [NodeSample]) -> Bool {
-  are_linked(tree)
-    and (every sample in samples { sample.node < tree.size and sample.weight >= 0 })
+pub spec fn can_tally(nodes: [Links], samples: [NodeSample]) -> Bool {
+  are_linked(nodes)
+    and (every sample in samples { sample.node < nodes.size and sample.weight >= 0 })
     and samples.sum(sample => sample.weight) <= Int.max_value()
 }
 
-pub spec fn are_rows(tree: [Links], samples: [NodeSample], rows: [NodeRow]) -> Bool {
+pub spec fn are_rows(nodes: [Links], samples: [NodeSample], rows: [NodeRow]) -> Bool {
   rows.size > 0
     and rows[0].node == root
     and (every row in rows {
-      gets_row(tree, samples, row.node) and has_right_weights(tree, samples, row)
+      gets_row(nodes, samples, row.node) and has_right_weights(nodes, samples, row)
     })
-    and (every node in 0..tree.size {
-      if gets_row(tree, samples, node) {
+    and (every node in 0..nodes.size {
+      if gets_row(nodes, samples, node) {
         any row in rows { row.node == node }
       }
     })
     and every later in 0..rows.size {
       every earlier in 0..later {
-        comes_before(path_in(tree, rows[earlier].node), path_in(tree, rows[later].node))
+        comes_before(path_in(nodes, rows[earlier].node), path_in(nodes, rows[later].node))
       }
     }
 }
 
-pub spec fn gets_row(tree: [Links], samples: [NodeSample], node: Int) -> Bool {
-  0 <= node < tree.size
-    and (node == root or any sample in samples { is_on_way(tree, node, sample.node) })
+pub spec fn gets_row(nodes: [Links], samples: [NodeSample], node: Int) -> Bool {
+  0 <= node < nodes.size
+    and (node == root or any sample in samples { is_on_way(nodes, node, sample.node) })
 }
 
-pub spec fn has_right_weights(tree: [Links], samples: [NodeSample], row: NodeRow) -> Bool {
-  row.own == own_of(samples, row.node) and row.total == total_of(tree, samples, row.node)
+pub spec fn has_right_weights(nodes: [Links], samples: [NodeSample], row: NodeRow) -> Bool {
+  row.own == own_of(samples, row.node) and row.total == total_of(nodes, samples, row.node)
 }
 
 pub spec fn own_of(samples: [NodeSample], node: Int) -> Int {
   samples.sum(sample => if sample.node == node { sample.weight } else { 0 })
 }
 
-pub spec fn total_of(tree: [Links], samples: [NodeSample], node: Int) -> Int {
-  samples.sum(sample => if is_on_way(tree, node, sample.node) { sample.weight } else { 0 })
+pub spec fn total_of(nodes: [Links], samples: [NodeSample], node: Int) -> Int {
+  samples.sum(sample => if is_on_way(nodes, node, sample.node) { sample.weight } else { 0 })
 }
 
 // Whether the second path is built on the first, or else has the later node where they part.
