@@ -34,16 +34,16 @@ pub proof fn keeps_closing_in(height: Int, length: Int, distance: Int) {
   }
 }
 
-// The most steps that a walk down from `height` can take, if it's known not to go below `floor`.
-// It tries the jump if that's above the floor, and otherwise the parent. Then it either goes on
-// from there, or has learned of a higher floor.
-pub spec fn most_steps(height: Int, floor: Int) -> Int {
-  decreases height - floor
+// The most steps that a walk down from `height` can take, if it's known not to go below
+// `min_height`. It tries the jump if that lands above there, and otherwise the parent. Then it
+// either goes on from the one that it tried, or has learned of a higher minimum.
+pub spec fn most_steps(height: Int, min_height: Int) -> Int {
+  decreases height - min_height
   claim result >= 1
 
-  if height <= floor + 1 { return 1 }
-  tried = if floor < landing(height) < height { landing(height) } else { height - 1 }
-  1 + max(most_steps(tried, floor), most_steps(height, tried))
+  if height <= min_height + 1 { return 1 }
+  tried = if min_height < landing(height) < height { landing(height) } else { height - 1 }
+  1 + max(most_steps(tried, min_height), most_steps(height, tried))
 }
 
 // The number of binary digits in n, which is 20 for a million.
@@ -66,10 +66,10 @@ pub proof fn walks_are_logarithmic(height: Int) {
 }
 
 // A walk that finds its jump too long, and goes to the parent instead, has less left to do.
-pub proof fn parent_is_progress(height: Int, floor: Int) {
-  require floor >= 0
-  claim if max(floor, landing(height)) < height - 1 {
-    most_steps(height - 1, max(floor, landing(height))) < most_steps(height, floor)
+pub proof fn parent_is_progress(height: Int, min_height: Int) {
+  require min_height >= 0
+  claim if max(min_height, landing(height)) < height - 1 {
+    most_steps(height - 1, max(min_height, landing(height))) < most_steps(height, min_height)
   }
 }
 
@@ -92,16 +92,16 @@ pub proof fn steps_down_are_logarithmic(height: Int, target: Int) {
   }
 }
 
-proof fn steps_down_are_at_most(height: Int, target: Int, floor: Int) {
-  require 0 <= floor <= target
+proof fn steps_down_are_at_most(height: Int, target: Int, min_height: Int) {
+  require 0 <= min_height <= target
   decreases height
-  claim steps_down(height, target) <= most_steps(height, floor)
+  claim steps_down(height, target) <= most_steps(height, min_height)
 
   if height > target {
     if landing(height) >= target {
-      steps_down_are_at_most(landing(height), target, floor)
+      steps_down_are_at_most(landing(height), target, min_height)
     } else {
-      steps_down_are_at_most(height - 1, target, max(floor, landing(height)))
+      steps_down_are_at_most(height - 1, target, max(min_height, landing(height)))
     }
   }
 }
@@ -161,19 +161,19 @@ pub proof fn digits_only_grow(smaller: Int, larger: Int) {
 }
 
 // Once a jump goes too far, every two steps halve what's left.
-proof fn steps_within_jump(height: Int, floor: Int) {
-  require landing(height) <= floor < height, height > 0
+proof fn steps_within_jump(height: Int, min_height: Int) {
+  require landing(height) <= min_height < height, height > 0
   decreases height
-  claim most_steps(height, floor) < 2 * rank(height)
+  claim most_steps(height, min_height) < 2 * rank(height)
 
   parent = height - 1
   middle = landing(parent)
-  if floor < parent {
-    if floor < middle {
-      steps_within_jump(middle, floor)
+  if min_height < parent {
+    if min_height < middle {
+      steps_within_jump(middle, min_height)
       steps_within_jump(parent, middle)
     } else {
-      steps_within_jump(parent, floor)
+      steps_within_jump(parent, min_height)
     }
   }
 }

@@ -219,16 +219,17 @@ pub inline fn Tree.ancestor_up_to(self, start: Node, limit: Node) -> Node {
   claim links_read() <= 2 * (@height(start) - @height(result))
 
   proof if start != root { skew.walks_are_logarithmic(@height(start)) }
-  spec var floor = 0  // The walk has learned that it needn't go below this height.
+  spec var min_height = 0  // The walk has learned that it needn't go below this.
   spec var steps = 0
   var node = start
   @links.prefetch_from(node)
   while node > limit {
     invariant node <= start and @path(node).is_prefix_of(@path(start))
     invariant every passed in @path(start)[@path(node).size..] { passed > limit }
-    invariant 0 <= floor <= @height(node) and every low in @path(start)[..floor] { low < limit }
+    invariant 0 <= min_height <= @height(node)
+      and every low in @path(start)[..min_height] { low < limit }
     invariant has_taken(steps, steps) and steps <= @height(start) - @height(node)
-    invariant steps + (if node > limit { skew.most_steps(@height(node), floor) } else { 0 })
+    invariant steps + (if node > limit { skew.most_steps(@height(node), min_height) } else { 0 })
       <= 3 * skew.binary_digits(@height(start))
     decreases node
 
@@ -236,14 +237,14 @@ pub inline fn Tree.ancestor_up_to(self, start: Node, limit: Node) -> Node {
     proof paths.path_ends_at_node(@links.nodes(), @links.nodes()[node].jump)
     proof paths.path_ends_at_node(@links.nodes(), @links.nodes()[node].parent)
     proof paths.path_ends_at_node(@links.nodes(), node)
-    proof skew.parent_is_progress(@height(node), floor)
+    proof skew.parent_is_progress(@height(node), min_height)
     spec steps += 1
     proof paths.path_rises_from(@links.nodes(), @links.nodes()[node].jump, node)
     if @links.jump(node) >= limit {
       node = lower_than(node, @step(node, to_jump))
       @links.prefetch_from(node)
     } else {
-      spec floor = max(floor, skew.landing(@height(node)))
+      spec min_height = max(min_height, skew.landing(@height(node)))
       node = lower_than(node, @step(node, to_parent))
     }
   }
@@ -320,19 +321,19 @@ pub fn Tree.common_ancestor(self, first: Node, second: Node) -> Node {
 
   // A jump's length depends only on the height that it starts from, so the two stay level.
   spec var level: Int = height
-  spec var floor = 0
+  spec var min_height = 0
   while left != right {
     invariant @is_at(first, level, left) and @is_at(second, level, right)
     invariant every depth in level..height { @path(first)[depth] != @path(second)[depth] }
-    invariant 0 <= floor <= level and @path(first)[..floor] == @path(second)[..floor]
+    invariant 0 <= min_height <= level and @path(first)[..min_height] == @path(second)[..min_height]
 
-    spec steps_left = if left != right { skew.most_steps(level, floor) } else { 0 }
+    spec steps_left = if left != right { skew.most_steps(level, min_height) } else { 0 }
 
     invariant Tree.step.calls.size + steps_left <= 9 * digits
     invariant links_read() + 4 * steps_left <= 15 * digits
     decreases left
 
-    proof skew.parent_is_progress(level, floor)
+    proof skew.parent_is_progress(level, min_height)
     proof step_stays_on_way(self, first, level, left)
     proof step_stays_on_way(self, second, level, right)
     proof step_side_by_side(self, first, second, level, left, right)
@@ -340,13 +341,13 @@ pub fn Tree.common_ancestor(self, first: Node, second: Node) -> Node {
     // They go down by their jumps, unless those would meet. That counts as one step.
     way = Int(@links.jump(left) != @links.jump(right))
     (left, right) = (lower_than(left, @step(left, way)), @links.follow(right, way))
-    spec floor = if way == to_jump { floor } else { max(floor, skew.landing(level)) }
+    spec min_height = if way == to_jump { min_height } else { max(min_height, skew.landing(level)) }
     spec level = if way == to_jump { skew.landing(level) } else { level - 1 }
     proof if left != right {
       parted_paths_stay_apart(self, first, second, level, left, right)
     }
 
-    prove left == right or floor < level
+    prove left == right or min_height < level
   }
 
   left
@@ -402,7 +403,7 @@ pub fn Tree.prune(edit self, edit tips: [Node]) -> Survivors {
   claim @trunk >= skipped and links_read() <= 6 * (old @size() - 1 - skipped)
 
   spec before = @links.nodes()
-  floor = min(@trunk, tips.min() else root)
+  floor = min(@trunk, tips.min() else root)  // The last node that the sweep skips.
   proof spine.spine_starts_with_trunk(@spine, before, @trunk, floor)
   survivors = Survivors.find(@links, tips, floor)
   move_down(edit @links, survivors)
