@@ -107,7 +107,7 @@ pub inline fn Tree.add_child(edit self, parent: Node) -> Node {
   @trunk = min(@trunk, parent)
   @spine.add_child(parent)
   if is_in_order { @ordered_count += 1 }
-  proof push_keeps_order(before, Links { parent, jump, height }, @ordered_count)
+  proof push_keeps_depth_first(before, Links { parent, jump, height }, @ordered_count)
   node
 }
 
@@ -409,10 +409,10 @@ pub fn Tree.prune(edit self, edit tips: [Node]) -> Survivors {
   move_down(edit @links, survivors)
 
   spec after = @links.nodes()
-  proof copy_is_linked(before, after, survivors)
-  proof copy_keeps_heights(before, after, survivors, @jumps.size())
-  proof copy_keeps_trunk(before, after, survivors, floor)
-  proof copy_keeps_order(before, after, survivors, @ordered_count)
+  proof prune_keeps_linked(before, after, survivors)
+  proof prune_keeps_heights(before, after, survivors, @jumps.size())
+  proof prune_keeps_trunk(before, after, survivors, floor)
+  proof prune_keeps_depth_first(before, after, survivors, @ordered_count)
   proof count_is_of_survivors(survivors)
 
   @ordered_count = survivors.new_number(@ordered_count)
@@ -428,7 +428,7 @@ fn move_down(edit links: LinkStore, survivors: Survivors) {
   proved require can_prune(links.nodes(), survivors)
   spec before = (old links).nodes()
   claim links.size() == min(survivors.count, old links.size())
-  claim is_copy(before, links.nodes(), survivors)
+  claim is_pruned(before, links.nodes(), survivors)
   claim links_read() <= 2 * (survivors.count - 1 - survivors.floor)
 
   proof numbers_keep_order(survivors)

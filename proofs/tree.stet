@@ -17,7 +17,7 @@ proof fn child_is_linked(nodes: [Links], links: Links) {
   claim every node in 0..nodes.size { path_in(nodes + [links], node) == path_in(nodes, node) }
 }
 
-proof fn push_keeps_order(nodes: [Links], links: Links, end: Int) {
+proof fn push_keeps_depth_first(nodes: [Links], links: Links, end: Int) {
   require are_linked(nodes), is_depth_first(nodes, min(end, nodes.size)), links.parent < nodes.size
   require end <= nodes.size
     or (end == nodes.size + 1 and is_on_way(nodes, links.parent, nodes.size - 1))
@@ -40,7 +40,7 @@ spec fn is_renumbered(before: Links, after: Links, survivors: Survivors) -> Bool
 }
 
 // Whether `after` has just the survivors, each at its new number and with its links renumbered.
-spec fn is_copy(before: [Links], after: [Links], survivors: Survivors) -> Bool {
+spec fn is_pruned(before: [Links], after: [Links], survivors: Survivors) -> Bool {
   can_prune(before, survivors) and after.size == survivors.count and every node in 0..before.size {
     if survivors.has(node) {
       0 <= survivors.kept_below(node) < after.size
@@ -73,20 +73,19 @@ proof fn links_survive(nodes: [Links], survivors: Survivors, node: Int) {
   numbers_keep_order(survivors)
 }
 
-proof fn copy_keeps_path(before: [Links], after: [Links], survivors: Survivors, node: Int) {
-  require is_copy(before, after, survivors), 0 <= node < before.size, survivors.has(node)
+proof fn prune_keeps_path(before: [Links], after: [Links], survivors: Survivors, node: Int) {
+  require is_pruned(before, after, survivors), 0 <= node < before.size, survivors.has(node)
   decreases node
   claim path_in(after, survivors.kept_below(node)) == survivors.renumbered(path_in(before, node))
 
   if node != root {
-    copy_keeps_path(before, after, survivors, before[node].parent)
+    prune_keeps_path(before, after, survivors, before[node].parent)
   }
 }
 
-// Each node of the copy comes from a survivor, and the node before it from the survivor before
-// that.
+// Each node that's left after pruning comes from a survivor.
 proof fn source_of(before: [Links], after: [Links], survivors: Survivors, number: Int) {
-  require is_copy(before, after, survivors), 0 <= number < after.size
+  require is_pruned(before, after, survivors), 0 <= number < after.size
 
   spec node = survivors.old_number(number)
   claim 0 <= node < before.size and survivors.has(node) and survivors.kept_below(node) == number
@@ -95,8 +94,8 @@ proof fn source_of(before: [Links], after: [Links], survivors: Survivors, number
   numbers_keep_order(survivors)
 }
 
-proof fn copied_node_is_linked(before: [Links], after: [Links], survivors: Survivors, number: Int) {
-  require is_copy(before, after, survivors), 0 <= number < after.size
+proof fn kept_node_is_linked(before: [Links], after: [Links], survivors: Survivors, number: Int) {
+  require is_pruned(before, after, survivors), 0 <= number < after.size
 
   spec path = path_in(after, number)
   claim after[number].lead_down(number) and after[number].height == path.size
@@ -106,12 +105,12 @@ proof fn copied_node_is_linked(before: [Links], after: [Links], survivors: Survi
   source_of(before, after, survivors, number)
   paths.links_of(before, node)
   links_survive(before, survivors, node)
-  copy_keeps_path(before, after, survivors, node)
-  copy_keeps_path(before, after, survivors, before[node].jump)
+  prune_keeps_path(before, after, survivors, node)
+  prune_keeps_path(before, after, survivors, before[node].jump)
 }
 
-proof fn copy_is_linked(before: [Links], after: [Links], survivors: Survivors) {
-  require is_copy(before, after, survivors)
+proof fn prune_keeps_linked(before: [Links], after: [Links], survivors: Survivors) {
+  require is_pruned(before, after, survivors)
   claim are_linked(after)
 
   prove every number, links in after {
@@ -120,12 +119,12 @@ proof fn copy_is_linked(before: [Links], after: [Links], survivors: Survivors) {
       and links.height == path.size
       and path_in(after, links.jump) == path[..skew.landing(path.size)]
   } by {
-    copied_node_is_linked(before, after, survivors, number)
+    kept_node_is_linked(before, after, survivors, number)
   }
 }
 
-proof fn copy_keeps_heights(before: [Links], after: [Links], survivors: Survivors, limit: Int) {
-  require is_copy(before, after, survivors), every links in before { links.height < limit }
+proof fn prune_keeps_heights(before: [Links], after: [Links], survivors: Survivors, limit: Int) {
+  require is_pruned(before, after, survivors), every links in before { links.height < limit }
   claim every number, links in after { links.height < limit } by {
     source_of(before, after, survivors, number)
   }
@@ -140,8 +139,8 @@ proof fn trunk_keeps_numbers(survivors: Survivors, top: Int) {
   if top > 0 { trunk_keeps_numbers(survivors, top - 1) }
 }
 
-proof fn copy_keeps_trunk(before: [Links], after: [Links], survivors: Survivors, top: Int) {
-  require is_copy(before, after, survivors), is_trunk(before, top)
+proof fn prune_keeps_trunk(before: [Links], after: [Links], survivors: Survivors, top: Int) {
+  require is_pruned(before, after, survivors), is_trunk(before, top)
   require every node in 0..=top { survivors.has(node) }
   claim is_trunk(after, top)
 
@@ -156,14 +155,14 @@ proof fn copy_keeps_trunk(before: [Links], after: [Links], survivors: Survivors,
   }
 }
 
-proof fn copied_node_is_in_order(
+proof fn kept_node_is_depth_first(
   before: [Links],
   after: [Links],
   survivors: Survivors,
   end: Int,
   number: Int,
 ) {
-  require is_copy(before, after, survivors), is_depth_first(before, end)
+  require is_pruned(before, after, survivors), is_depth_first(before, end)
   require 0 < number < after.size, number < survivors.kept_below(end)
   claim is_on_way(after, after[number].parent, number - 1)
 
@@ -172,18 +171,18 @@ proof fn copied_node_is_in_order(
   parent = before[node].parent
   prove parent <= previous < node < end by { numbers_keep_order(survivors) }
   paths.between_is_above(before, end, parent, previous, node)
-  copy_keeps_path(before, after, survivors, parent)
-  copy_keeps_path(before, after, survivors, previous)
+  prune_keeps_path(before, after, survivors, parent)
+  prune_keeps_path(before, after, survivors, previous)
 }
 
-proof fn copy_keeps_order(before: [Links], after: [Links], survivors: Survivors, end: Int) {
-  require is_copy(before, after, survivors), is_depth_first(before, end)
+proof fn prune_keeps_depth_first(before: [Links], after: [Links], survivors: Survivors, end: Int) {
+  require is_pruned(before, after, survivors), is_depth_first(before, end)
   claim is_depth_first(after, survivors.kept_below(end))
 
   prove every number in 1..survivors.kept_below(end) {
     is_on_way(after, after[number].parent, number - 1)
   } by {
-    copied_node_is_in_order(before, after, survivors, end, number)
+    kept_node_is_depth_first(before, after, survivors, end, number)
   }
 }
 
