@@ -66,7 +66,7 @@ pub fn Survivors.find(links: LinkStore, tips: [Node], floor: Node) -> Survivors 
   for at in reverse 0..blocks.size {
     invariant blocks.size == (links.size() - floor) / 64 + 1
     invariant is_marked_down_to(links.nodes(), tips, floor, bits_of(blocks), max(64 * at, 1))
-    invariant links_read() <= nodes_from(links, floor + max(64 * at, 1))
+    invariant links_read() <= node_count_from(links, floor + max(64 * at, 1))
 
     pass_marks_down(links, floor, edit blocks, at, proof_only(tips))
   }
@@ -91,8 +91,8 @@ inline fn pass_marks_down(
   proved require is_trunk(links.nodes(), floor)
   proved require is_marked_down_to(links.nodes(), tips, floor, bits_of(blocks), 64 * at + 64)
   claim is_marked_down_to(links.nodes(), tips, floor, bits_of(blocks), max(64 * at, 1))
-  spec later = nodes_from(links, floor + 64 * at + 64)
-  claim links_read() + later <= nodes_from(links, floor + max(64 * at, 1))
+  spec later = node_count_from(links, floor + 64 * at + 64)
+  claim links_read() + later <= node_count_from(links, floor + max(64 * at, 1))
 
   var marks = blocks[at].marks
   if marks == 0 { return }
@@ -108,7 +108,7 @@ inline fn pass_marks_down(
       64 * at + bit,
     )
 
-    invariant links_read() + later <= nodes_from(links, floor + 64 * at + bit)
+    invariant links_read() + later <= node_count_from(links, floor + 64 * at + bit)
 
     spec before = with_marks(blocks, at, marks)
     prove bits_of(before)[64 * at + bit] == has_bit(marks, bit)

@@ -74,6 +74,9 @@ proof fn count_whole_block(blocks: [Block], at: Int) {
   prove bits_of(blocks)[64 * at + 63] == has_bit(marks, 63)
 }
 
+// The number of nodes from this one on. Marking reads at most one link for each that it has passed.
+spec fn node_count_from(links: LinkStore, node: Int) -> Int { max(links.size() - node, 0) }
+
 // The floor and the tips are marked, and any other marked node leads to a tip. Each mark from
 // `done` on has been passed to its node's parent.
 spec fn is_marked_down_to(
@@ -263,5 +266,3 @@ proof fn count_up_to(survivors: Survivors, end: Int) {
 
   if end > 1 { count_up_to(survivors, end - 1) }
 }
-
-spec fn nodes_from(links: LinkStore, node: Int) -> Int { max(links.size() - node, 0) }
