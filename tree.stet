@@ -9,7 +9,7 @@
 //
 // A walk takes the jump unless that goes too far, and so needs a logarithmic number of steps.
 
-part proofs/tree
+part ancestor, proofs/tree
 
 import ./jumps { JumpLengths }
 import ./links {
@@ -109,104 +109,6 @@ pub inline fn Tree.add_child(edit self, parent: Node) -> Node {
   if is_in_order { @ordered_count += 1 }
   proof push_keeps_depth_first(before, Links { parent, jump, height }, @ordered_count)
   node
-}
-
-// Returns the node at a given height on the way from `start` to the root.
-pub inline fn Tree.ancestor(self, start: Node, height: Size) -> Node {
-  require start < @size(), height <= @height(start)
-  claim result <= start and @path(result) == @path(start)[..height]
-  claim Tree.step.calls.size <= 3 * skew.binary_digits(@height(start))
-  claim links_read() <= 3 * skew.binary_digits(@height(start))
-  claim height < @height(start) or links_read() <= 1
-
-  spec steps = skew.steps_down(@height(start), height)
-  proof skew.steps_down_are_logarithmic(@height(start), height)
-  proof spine.spine_is_on_way(@spine, @links.nodes(), @trunk, start, height)
-  if @spine.ancestor(start, height) is some(found) { return found }
-
-  // The jumps get longer, until one would reach the target or pass it.
-  var node = start, level = @links.height(start), length = @jumps.at(level)
-  while level - length > height {
-    // The walk never reads a height, but always knows the one that it's at.
-    invariant @is_at(start, level, node) and height <= level
-    invariant length == max(skew.jump_length(level), 1)
-    invariant has_taken(steps - skew.steps_down(level, height), 0)
-    decreases level
-
-    node = @step(node, to_jump)
-    level -= length
-    length = @jumps.at(level)
-  }
-
-  var distance = level - height
-  if @is_unbroken(node, length) {
-    proof paths.count_down_jump(@links.nodes(), node, distance)
-    return node - distance
-  }
-
-  spec looks = Int(length > 15)
-
-  // From there they get shorter, since a parent's jump is half as long as one that passes over it.
-  while length > route.longest_jump and distance > 0 {
-    // What's left is within this node's jump, or within that and a second one of the same length.
-    invariant skew.is_closing_in(height + distance, length, distance)
-    invariant has_taken(steps - skew.steps_down(height + distance, height), looks)
-    decreases distance
-
-    proof step_stays_on_way(self, start, height + distance, node)
-    proof skew.keeps_closing_in(height + distance, length, distance)
-    fits = length <= distance
-    node = @step(node, Int(fits))
-    distance -= if fits { length } else { 1 }
-    length = if fits { length } else { length >> 1 }
-  }
-
-  if distance == 0 { return node }
-  proof route.short_jump_has_route(height + distance)
-  var rest = Route.find(length, distance)
-
-  // A route takes the steps that the loop above would, so the proof goes on counting down.
-  spec var length_left: Int = length
-  spec var distance_left = distance
-  while not rest.is_done() {
-    invariant @is_at(start, height + distance_left, node)
-    invariant rest.leads(length_left, distance_left)
-    invariant has_taken(steps - skew.steps_down(height + distance_left, height), looks)
-
-    proof step_stays_on_way(self, start, height + distance_left, node)
-    proof skew.keeps_closing_in(height + distance_left, length_left, distance_left)
-    node = @step(node, rest.next())
-    spec fits = length_left <= distance_left
-    spec distance_left -= if fits { length_left } else { 1 }
-    spec length_left = if fits { length_left } else { length_left / 2 }
-  }
-
-  node
-}
-
-// Whether the nodes that a long jump passes over are numbered in a row, as they are if nothing else
-// was pushed between them. Short jumps aren't tried, since the answer would be hard to predict.
-inline fn Tree.is_unbroken(self, node: Node, length: Size) -> Bool {
-  proved require node < @size()
-
-  length > 15 and node - @links.jump(node) == length
-}
-
-// The length of a node's jump, if that's unbroken. The caller knows the height, which saves a load.
-pub inline fn Tree.unbroken_length(self, node: Node, height: Int) -> Size? {
-  proved require node < @size(), height == @path(node).size
-  claim if result is some(length) {
-    0 < length <= height
-      and length <= node
-      and @path(node) == @path(node - length) + range_list(node - length + 1, node + 1)
-  }
-
-  length = @jumps.at(height)
-  proof if node - @links.nodes()[node].jump == length {
-    paths.count_down_jump(@links.nodes(), node, length)
-  }
-
-  if @is_unbroken(node, length) { length } else { none }
 }
 
 // Returns the highest node on the way from `start` to the root whose number is at most `limit`.
