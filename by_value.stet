@@ -81,6 +81,7 @@ pub fn Forest.tally_by_value<T: Owned + Key + Copy>(self, samples: [Sample<T>]) 
     if @top(row.stack) is some(value) {
       prove @has_on_top(row.stack, value)
       proof pass_row_for(self, samples, rows, at, value)
+      proof weights_so_far_fit(self, samples, rows, at + 1, value)
       proof unmet_has_no_weight(self, samples, rows, at, value)
       edit merged = by_value.get_or_insert(value, Merged {})
       prove @is_merged(samples, rows, at, value, merged)

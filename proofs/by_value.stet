@@ -1,4 +1,7 @@
 // Lemmas on what a tally by value has added up, once it has passed the tally's rows before `at`.
+//
+// The harder ones require just the parts of `is_tally` that they need. Given all of it, a user's
+// release may search too long for their proofs.
 
 part of stackforest
 
@@ -112,13 +115,8 @@ proof fn unmet_has_no_weight<T: Owned>(
 }
 
 // Neither a row nor any that's built on it comes earlier.
-proof fn upper_is_not_passed<T: Owned>(
-  forest: Forest<T>,
-  samples: [Sample<T>],
-  rows: [Row<T>],
-  at: Int,
-) {
-  require forest.is_tally(samples, rows), 0 <= at < rows.size
+proof fn upper_is_not_passed<T: Owned>(forest: Forest<T>, rows: [Row<T>], at: Int) {
+  require forest.rows_are_depth_first(rows), 0 <= at < rows.size
   claim every earlier in 0..at { not forest.starts_with(rows[earlier].stack, rows[at].stack) }
 }
 
@@ -141,15 +139,28 @@ proof fn pass_row<T: Owned>(forest: Forest<T>, samples: [Sample<T>], rows: [Row<
 // Nothing comes between a row and those that are built on it.
 proof fn between_is_built_on<T: Owned>(
   forest: Forest<T>,
-  samples: [Sample<T>],
   rows: [Row<T>],
   first: Int,
   between: Int,
   last: Int,
 ) {
-  require forest.is_tally(samples, rows), 0 <= first < between <= last < rows.size
+  require forest.rows_are_depth_first(rows), 0 <= first < between <= last < rows.size
   require forest.starts_with(rows[last].stack, rows[first].stack)
   claim forest.starts_with(rows[between].stack, rows[first].stack)
+
+  // Without this, a user's release may not find the proof for its own type of value.
+  if between < last {
+    between_has_prefix(
+      forest.entries(rows[first].stack),
+      forest.entries(rows[between].stack),
+      forest.entries(rows[last].stack),
+    )
+  }
+}
+
+proof fn between_has_prefix(first: [Int], between: [Int], last: [Int]) {
+  require comes_before(first, between), comes_before(between, last), first.is_prefix_of(last)
+  claim first.is_prefix_of(between)
 }
 
 spec fn Forest.is_one_row_on(
@@ -181,16 +192,27 @@ proof fn pass_row_for<T: Owned>(
 ) {
   require forest.is_tally(samples, rows), 0 <= at < rows.size
   claim forest.is_one_row_on(samples, rows, at, value)
-  claim 0 <= forest.own_so_far(samples, rows, at + 1, value) <= Int.max_value()
-  claim 0 <= forest.total_so_far(samples, rows, at + 1, value) <= Int.max_value()
 
   pass_own(forest, samples, rows, at, value)
   pass_row(forest, samples, rows, at)
   if forest.is_covered(rows, at, value, rows[at].stack) {
     pass_covered(forest, samples, rows, at, value)
   } else {
+    samples_have_rows(forest, samples, rows)
     pass_uncovered(forest, samples, rows, at, value)
   }
+}
+
+proof fn weights_so_far_fit<T: Owned>(
+  forest: Forest<T>,
+  samples: [Sample<T>],
+  rows: [Row<T>],
+  at: Int,
+  value: T,
+) {
+  require weights_fit(samples)
+  claim 0 <= forest.own_so_far(samples, rows, at, value) <= Int.max_value()
+  claim 0 <= forest.total_so_far(samples, rows, at, value) <= Int.max_value()
 }
 
 proof fn pass_own<T: Owned>(
@@ -200,12 +222,12 @@ proof fn pass_own<T: Owned>(
   at: Int,
   value: T,
 ) {
-  require forest.is_tally(samples, rows), 0 <= at < rows.size
+  require forest.rows_add_up(samples, rows), forest.rows_are_depth_first(rows), 0 <= at < rows.size
   claim forest.own_so_far(samples, rows, at + 1, value)
     == forest.own_so_far(samples, rows, at, value)
       + if forest.has_on_top(rows[at].stack, value) { rows[at].own } else { 0 }
 
-  upper_is_not_passed(forest, samples, rows, at)
+  upper_is_not_passed(forest, rows, at)
 }
 
 // A row that's built on an earlier one with the value is in the value's total already.
@@ -216,8 +238,8 @@ proof fn pass_covered<T: Owned>(
   at: Int,
   value: T,
 ) {
-  require forest.is_tally(samples, rows), 0 <= at < rows.size
-  require forest.is_covered(rows, at, value, rows[at].stack)
+  require weights_fit(samples), forest.rows_add_up(samples, rows), forest.rows_are_depth_first(rows)
+  require 0 <= at < rows.size, forest.is_covered(rows, at, value, rows[at].stack)
 
   spec ahead = forest.weight_ahead(samples, rows, at, value)
   claim forest.total_so_far(samples, rows, at + 1, value)
@@ -225,7 +247,7 @@ proof fn pass_covered<T: Owned>(
   claim rows[at].total <= ahead
   claim forest.weight_ahead(samples, rows, at + 1, value) == ahead - rows[at].own
 
-  upper_is_not_passed(forest, samples, rows, at)
+  upper_is_not_passed(forest, rows, at)
   prove every sample in samples {
     if forest.starts_with(sample.stack, rows[at].stack) {
       forest.is_covered(rows, at, value, sample.stack) and not is_passed(rows, at, sample.stack)
@@ -257,8 +279,9 @@ proof fn pass_uncovered<T: Owned>(
   at: Int,
   value: T,
 ) {
-  require forest.is_tally(samples, rows), 0 <= at < rows.size
-  require not forest.is_covered(rows, at, value, rows[at].stack)
+  require forest.rows_add_up(samples, rows), forest.rows_are_depth_first(rows)
+  require every sample in samples { is_passed(rows, rows.size, sample.stack) }
+  require 0 <= at < rows.size, not forest.is_covered(rows, at, value, rows[at].stack)
 
   spec row = rows[at]
   spec has_value = forest.has_on_top(row.stack, value)
@@ -268,7 +291,7 @@ proof fn pass_uncovered<T: Owned>(
   claim forest.weight_ahead(samples, rows, at + 1, value)
     == if has_value { row.total - row.own } else { 0 }
 
-  upper_is_not_passed(forest, samples, rows, at)
+  upper_is_not_passed(forest, rows, at)
   prove every last in at..rows.size {
     every first in 0..at {
       if forest.starts_with(rows[last].stack, rows[first].stack) {
@@ -276,16 +299,25 @@ proof fn pass_uncovered<T: Owned>(
       }
     }
   } by {
-    between_is_built_on(forest, samples, rows, first, at, last)
+    between_is_built_on(forest, rows, first, at, last)
   }
 
-  samples_have_rows(forest, samples, rows)
   prove every sample in samples {
     if forest.is_covered(rows, at, value, sample.stack) { is_passed(rows, at, sample.stack) }
   }
 
   prove every sample in samples {
     if forest.starts_with(sample.stack, row.stack) { not is_passed(rows, at, sample.stack) }
+  }
+
+  // The total gains just the samples that are built on this row. A user's project needs this step.
+  prove every sample in samples {
+    was_covered = forest.is_covered(rows, at, value, sample.stack)
+    if has_value and forest.starts_with(sample.stack, row.stack) {
+      forest.is_covered(rows, at + 1, value, sample.stack) and not was_covered
+    } else {
+      forest.is_covered(rows, at + 1, value, sample.stack) == was_covered
+    }
   }
 
   // All that's ahead now is built on this row. Without this, the search is a long one.
