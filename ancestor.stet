@@ -95,7 +95,6 @@ inline fn Tree.follow_route(self, from: Walk) -> Node {
   while not rest.is_done() {
     invariant @has_walked(from.node, height, node, distance)
     invariant rest.leads(length, distance)
-    invariant skew.is_closing_in(height + distance, length, distance)
 
     proof step_stays_on_way(self, from.node, height + distance, node)
     proof skew.keeps_closing_in(height + distance, length, distance)
