@@ -237,7 +237,7 @@ limits on reads and tallies are proved for a `Forest`, to which a `ReusingForest
   do, running out of memory or filling a Map. They take the standard library's claims as given, such
   as those of its sort.
 - If your own claims rely on these, your release proves them again for your type of value, and its
-  search can fall short. We've seen that for `push_reusing` on a record of a Text and an Int.
+  search can fall short. We've seen that for `push_reusing` on a record or tuple of Text and Int.
 - The limits on work leave out guards, a list's growth, the moving of values, a Map's lookups, the
   tallies' sorts and their passes over the samples and rows, and a sweep's passes over its handles
   and marks. A search's tests are counted at the one helper that runs them.
